@@ -1,0 +1,29 @@
+// Helpers for the tests that run the real server on a simulated network, disk and clock.
+import json
+import server/scenarios { TestClient, anonymous, as_user }
+import ./climbs { Level, Move, Style }
+import ./main
+
+pub fn with_server(scene: fn()) {
+  scenarios.run(main.main, settings: ["ADMIN_NAME=head", "ADMIN_PASSWORD=head password"], scene)
+}
+
+pub fn sign_up(name: Str) -> TestClient {
+  as_user(name).with_login(anonymous().post("/join", "name={name}&password={name}+password", :form))
+}
+
+pub fn log_in(name: Str) -> TestClient {
+  as_user(name)
+    .with_login(anonymous().post("/login", "name={name}&password={name}+password", :form))
+}
+
+// The body for a climb whose moves all have one style.
+pub fn climb_json(name: Str, style: Style, difficulties: [Level]) -> Text {
+  moves = difficulties.map(difficulty => Move { style, difficulty })
+  json.object().put("name", name).put("moves", moves).finish()
+}
+
+// Returns the new climb's id.
+pub fn set_climb(setter: TestClient, name: Str, style: Style, difficulties: [Level]) -> Text {
+  setter.post("/climbs", climb_json(name, style, difficulties)).text_at("id")
+}
