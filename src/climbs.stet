@@ -17,4 +17,7 @@ pub type Moves = List<Move> where 1 <= it.size <= max_moves
 
 pub type Name = Text where 1 <= it.size <= 200
 
-pub data Climb { name: Name, moves: Moves }
+// A removed climb is kept, so that what was learned about its moves can still be read.
+pub data Climb { name: Name, moves: Moves, removed_at: Moment? = none }
+
+pub fn Climb.is_on_wall(self) -> Bool { @removed_at is none }

@@ -2,6 +2,7 @@
 //
 // What must never happen, and what stops it:
 // - Someone who isn't a setter changes the wall. `State.rules` refuses that, whichever route tries.
+// - A climb is erased, rewritten or put back on the wall. `State.rules` refuses that too.
 
 import cores
 import settings

@@ -10,12 +10,15 @@ with scenarios
 fn set_up_customer(name: Str) -> Customer {
   (owner, head) = (sign_up(name), log_in("head"))
   _ = set_climb(head, "Ladder", :crimp, [100, 100])
-  Customer { people: [owner], staff: [head], staff_only: ["POST /climbs"] }
+  Customer { people: [owner], staff: [head], staff_only: ["POST DELETE /climbs/*"] }
 }
 
 test "each route keeps climbers apart" {
   set_time_limit(5m)
-  access_test.run(with_server, set_up_customer)
+  access_test.run(with_server, set_up_customer, [
+    :shared("GET /climbs"),
+    :shared("GET /climbs/:id"),
+  ])
 }
 
 test "no sequence of requests breaks a rule" (seed: request_search.Seed) {

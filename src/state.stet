@@ -4,7 +4,16 @@ import server/store
 import ./access
 import ./climbs { Climb }
 
-pub type State { pub climbs: store.Table<Text, Climb> = store.Table() }
+pub data ClimbIndexes { is_on_wall: store.Index<Bool> }
+
+pub ClimbIndexes is store.Indexes<Text, Climb> {
+  fn add_keys(edit self, _id: Text, climb: Climb) { @is_on_wall.add(climb.is_on_wall()) }
+}
+
+pub type State {
+  pub climbs: store.Table<Text, Climb, store.InMemory, ClimbIndexes> = store.Table(),
+}
+
 pub State is store.Tables
 
 pub const database = saved_state.Database<State>.new()
@@ -18,5 +27,19 @@ pub State is saved_state.Stored {
 
     by_setter = climbs.all_changes(before.climbs, (_, _, _) => tx.role >= access.setter_role)
     tx.guard_rule("only a setter can change the wall", by_setter)
+
+    only_removed = climbs.all_changes(before.climbs, (_, old_climb, new_climb) => {
+      was = old_climb else return true
+      was.is_on_wall() and new_climb is some(now) and now.moves == was.moves
+    })
+
+    tx.guard_rule("a climb is never erased, given other moves or put back", only_removed)
+
+    // Choosing a climb looks at the whole wall, so its size is limited.
+    tx.guard_rule(
+      "the wall has at most 1,000 climbs",
+      climbs.count_by(it => it.is_on_wall, true) <= 1_000,
+      message: "The wall already has 1,000 climbs. Remove one first.",
+    )
   }
 }

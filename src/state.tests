@@ -6,10 +6,14 @@ fn ladder() -> Climb {
   Climb { name: "Ladder", moves: [Move { style: :crimp, difficulty: 100 }] }
 }
 
-// Returns the rule that this edit breaks, starting from a State that has one climb.
+fn removed_ladder() -> Climb { Climb { ..ladder(), removed_at: Moment.epoch() } }
+
+// Returns the rule that this edit breaks, starting from a State that has one climb on the wall
+// and one that's been removed.
 fn broken_rule(user_id: Str, role: Int, make_edit: fn(edit State)) -> Text? {
   var before = State {}
   before.climbs.insert("ladder", ladder())
+  before.climbs.insert("gone", removed_ladder())
   var after = copy before, tx = saved_state.fake_tx(user_id, Moment.epoch(), role)
   make_edit(edit after)
   saved_state.run_rules(before, after, edit tx)
@@ -20,4 +24,24 @@ test "only a setter can change the wall" {
   expect broken_rule("sam", 1, state => state.climbs.insert("new", ladder())) is none
   expect broken_rule("ann", 0, state => state.climbs.insert("new", ladder()))
     == "only a setter can change the wall"
+}
+
+test "a climb can be removed, but not erased, given other moves or put back" {
+  rule = "a climb is never erased, given other moves or put back"
+  harder = Climb { ..ladder(), moves: [Move { style: :crimp, difficulty: 900 }] }
+  expect broken_rule("sam", 1, state => state.climbs.put("ladder", removed_ladder())) is none
+  expect broken_rule("sam", 1, state => state.climbs.remove("ladder")) == rule
+  expect broken_rule("sam", 1, state => state.climbs.remove("gone")) == rule
+  expect broken_rule("sam", 1, state => state.climbs.put("ladder", harder)) == rule
+  expect broken_rule("sam", 1, state => state.climbs.put("gone", ladder())) == rule
+}
+
+fn add_climbs(edit state: State, count: Int) {
+  for number in 0..count { state.climbs.insert("{number}", ladder()) }
+}
+
+test "the wall has at most 1,000 climbs, not counting removed ones" {
+  expect broken_rule("sam", 1, state => add_climbs(edit state, 999)) is none
+  expect broken_rule("sam", 1, state => add_climbs(edit state, 1_000))
+    == "The wall already has 1,000 climbs. Remove one first."
 }
