@@ -1,12 +1,16 @@
-// Signing up, logging in and leaving.
+// Signing up, logging in and leaving, and appointing setters.
+import error
 import server/account
 import server/http { Anyone, NoLimit, Request, Response, SignedIn }
 import server/members
 import server/verbs { Verbs }
+import ./access { HeadSetter }
 import ./state { database }
 
 pub fn add_routes(edit router: http.Router<Text>) {
   router.write("POST /logout", log_out)
+  router.write("PUT /setters/:id", appoint_setter)
+  router.write("DELETE /setters/:id", dismiss_setter)
 
   // These hash a password, so they get a longer time limit.
   router.with(members.slow, group => {
@@ -33,4 +37,20 @@ fn log_out(caller: SignedIn<Text>, request: Request) -> Response {
 fn leave(caller: SignedIn<Text>, request: Request) -> Response {
   password = account.password_if_sent(request)
   members.delete_account(request, caller, password, database, password_grace: 600s)
+}
+
+fn appoint_setter(head: HeadSetter, request: Request, id: Str) -> Response {
+  set_role(head, request, id, access.setter_role)
+}
+
+fn dismiss_setter(head: HeadSetter, request: Request, id: Str) -> Response {
+  set_role(head, request, id, access.climber_role)
+}
+
+fn set_role(head: HeadSetter, request: Request, id: Str, role: Int) -> Response {
+  database.write(request, head.caller, (_, tx) => {
+    access.check_not_head_setter(error.found(tx.members.get(id)))
+    members.set_role(edit tx, id, role, members.allowed_by_app(), database)
+    http.empty(204)
+  })
 }

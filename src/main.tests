@@ -10,7 +10,7 @@ with scenarios
 fn set_up_customer(name: Str) -> Customer {
   (owner, head) = (sign_up(name), log_in("head"))
   _ = set_climb(head, "Ladder", :crimp, [100, 100])
-  Customer { people: [owner], staff: [head], staff_only: ["POST DELETE /climbs/*"] }
+  Customer { people: [owner], staff: [head], staff_only: ["POST DELETE /climbs/*", "/setters/*"] }
 }
 
 test "each route keeps climbers apart" {
