@@ -2,7 +2,11 @@
 import error
 import server/http
 import server/members
+import server/private_rows { Private, Reader }
+import server/saved_state { Tx }
 import server/verbs
+import ./climbers { Climber }
+import ./state { State }
 
 pub const climber_role = 0
 pub const setter_role = 1
@@ -16,4 +20,33 @@ pub fn check_not_head_setter(member: members.Member) {
   if member.role >= head_setter_role {
     fail error.forbidden("A head setter's role can't be changed.", code: "head_setter")
   }
+}
+
+// Who is asking. The field is private, so that handlers can't read a row themselves.
+pub check Viewer { reader: Reader }
+
+pub fn viewer_for(caller: http.SignedIn<Text>) -> Viewer {
+  claim result.reader.owner == caller.id
+
+  Viewer { reader: private_rows.read_as(caller.id) }
+}
+
+// Who a change is for, which a handler can't set.
+pub fn writer_for(tx: Tx) -> Viewer {
+  claim result.reader.owner == tx.user_id
+
+  Viewer { reader: private_rows.read_as(tx.user_id) }
+}
+
+pub fn Viewer.id(self) -> Str { @reader.owner }
+
+// The viewer's own record. Not even a setter can read anyone else's.
+pub fn climber(state: State, viewer: Viewer) -> Climber {
+  stored = state.climbers.get(viewer.id())
+    else fail error.new(404, "Create your profile first.", code: "no_profile")
+  stored.read(viewer.reader) else panic("a climber's record is stored under her own id")
+}
+
+pub fn save_climber(edit state: State, viewer: Viewer, take changed: Climber) {
+  state.climbers.put(viewer.id(), Private(viewer.id(), changed))
 }

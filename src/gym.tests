@@ -17,6 +17,13 @@ pub fn log_in(name: Str) -> TestClient {
     .with_login(anonymous().post("/login", "name={name}&password={name}+password", :form))
 }
 
+// Returns a new member who has a profile.
+pub fn new_climber(name: Str, level: Level) -> TestClient {
+  climber = sign_up(name)
+  expect climber.post("/me/profile", json.object().put("level", level).finish()).status() == 201
+  climber
+}
+
 // The body for a climb whose moves all have one style.
 pub fn climb_json(name: Str, style: Style, difficulties: [Level]) -> Text {
   moves = difficulties.map(difficulty => Move { style, difficulty })

@@ -3,6 +3,7 @@
 // What must never happen, and what stops it:
 // - Someone who isn't a setter changes the wall. `State.rules` refuses that, whichever route tries.
 // - A climb is erased, rewritten or put back on the wall. `State.rules` refuses that too.
+// - Someone reads or changes another climber's record. The claim below and `State.rules` stop that.
 
 import cores
 import settings
@@ -11,14 +12,21 @@ import server/auth
 import server/config
 import server/http
 import server/members
+import server/private_rows
 import server/saved_state
 import ./access
 import ./accounts
+import ./climber_routes
 import ./state { database }
 import ./wall_routes
 
+// A climber's record can only be read for her, once she's signed in or in a change that's made for
+// her. That takes this claim and the two in src/access.stet.
+claim never uses private_rows.read_as except [access.viewer_for, access.writer_for]
+
 fn add_routes(edit router: http.Router<Text>) {
   accounts.add_routes(edit router)
+  climber_routes.add_routes(edit router)
   wall_routes.add_routes(edit router)
   router.health("/healthz", () => true)
 }

@@ -2,15 +2,20 @@
 import server/access_test { Customer }
 import server/request_search
 import server/scenarios { day, wait }
-import ./gym { log_in, set_climb, sign_up, with_server }
+import ./gym { log_in, new_climber, set_climb, sign_up, with_server }
 
 with scenarios
 
 // The tests that take this find each route by themselves.
 fn set_up_customer(name: Str) -> Customer {
-  (owner, head) = (sign_up(name), log_in("head"))
+  (owner, spare, head) = (new_climber(name, 400), log_in(name), log_in("head"))
   _ = set_climb(head, "Ladder", :crimp, [100, 100])
-  Customer { people: [owner], staff: [head], staff_only: ["POST DELETE /climbs/*", "/setters/*"] }
+  Customer {
+    people: [owner],
+    staff: [head],
+    staff_only: ["POST DELETE /climbs/*", "/setters/*"],
+    leavers: [(spare, spare.new_request("POST", "/logout", ""))],
+  }
 }
 
 test "each route keeps climbers apart" {

@@ -1,7 +1,9 @@
 // The stored data, and the rules that every change to it has to pass.
+import server/private_rows { Private }
 import server/saved_state { Tx }
 import server/store
 import ./access
+import ./climbers { Climber }
 import ./climbs { Climb }
 
 pub data ClimbIndexes { is_on_wall: store.Index<Bool> }
@@ -12,18 +14,29 @@ pub ClimbIndexes is store.Indexes<Text, Climb> {
 
 pub type State {
   pub climbs: store.Table<Text, Climb, store.InMemory, ClimbIndexes> = store.Table(),
+  pub climbers: store.Table<Text, Private<Climber>> = store.Table(),  // by member
 }
 
 pub State is store.Tables
 
 pub const database = saved_state.Database<State>.new()
 
+// Deletes a removed member's record. The library calls it as that member.
+pub fn State.remove_member(edit self, edit tx: Tx, _member_id: Str) {
+  State { climbs: _, climbers: _ } = self  // A new table won't compile until it's listed here.
+  @climbers.remove(tx.user_id)
+}
+
 pub State is saved_state.Stored {
   keeps_members = true
 
   fn rules(before: State, after: State, edit tx: Tx) {
     // A new table won't compile until it's listed here.
-    State { climbs } = after
+    State { climbs, climbers } = after
+
+    own_record = climbers.all_changes(before.climbers, (id, _, _) => id == tx.user_id)
+      and climbers.all_new_values(before.climbers, row => row.owner, id => id == tx.user_id)
+    tx.guard_rule("a climber can change only her own record", own_record)
 
     by_setter = climbs.all_changes(before.climbs, (_, _, _) => tx.role >= access.setter_role)
     tx.guard_rule("only a setter can change the wall", by_setter)

@@ -1,6 +1,7 @@
 // These tests break each rule in `State.rules` on purpose. The routes never do, so nothing else
 // would notice if a rule were weakened or removed.
 import ./climbs { Move }
+import ./skills { Skills }
 
 fn ladder() -> Climb {
   Climb { name: "Ladder", moves: [Move { style: :crimp, difficulty: 100 }] }
@@ -8,12 +9,15 @@ fn ladder() -> Climb {
 
 fn removed_ladder() -> Climb { Climb { ..ladder(), removed_at: Moment.epoch() } }
 
-// Returns the rule that this edit breaks, starting from a State that has one climb on the wall
-// and one that's been removed.
+fn record_of(owner: Str) -> Private<Climber> { Private(owner, Climber { skills: Skills(400) }) }
+
+// Returns the rule that this edit breaks, starting from a State that has one climb on the wall,
+// one that's been removed, and Ann's record.
 fn broken_rule(user_id: Str, role: Int, make_edit: fn(edit State)) -> Text? {
   var before = State {}
   before.climbs.insert("ladder", ladder())
   before.climbs.insert("gone", removed_ladder())
+  before.climbers.insert("ann", record_of("ann"))
   var after = copy before, tx = saved_state.fake_tx(user_id, Moment.epoch(), role)
   make_edit(edit after)
   saved_state.run_rules(before, after, edit tx)
@@ -44,4 +48,18 @@ test "the wall has at most 1,000 climbs, not counting removed ones" {
   expect broken_rule("sam", 1, state => add_climbs(edit state, 999)) is none
   expect broken_rule("sam", 1, state => add_climbs(edit state, 1_000))
     == "The wall already has 1,000 climbs. Remove one first."
+}
+
+test "a climber can change only her own record" {
+  rule = "a climber can change only her own record"
+  expect broken_rule("bo", 0, state => state.climbers.insert("bo", record_of("bo"))) is none
+  expect broken_rule("bo", 0, state => state.climbers.insert("bo", record_of("ann"))) == rule
+  expect broken_rule("head", 2, state => state.climbers.remove("ann")) == rule
+}
+
+test "a removed member's record is deleted, and nobody else's is" {
+  var state = State {}, tx = saved_state.fake_tx("ann", Moment.epoch())
+  for owner in ["ann", "bo"] { state.climbers.insert(owner, record_of(owner)) }
+  state.remove_member(edit tx, "ann")
+  expect state.climbers.all().keys() == ["bo"]
 }

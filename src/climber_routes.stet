@@ -1,0 +1,63 @@
+// The routes for a climber's own record.
+import error
+import json { Json }
+import server/http { Created, Reply, Request, Response, SignedIn }
+import server/verbs { Verbs }
+import ./access
+import ./climbers { Climber, Limits }
+import ./climbs { Level, Style }
+import ./sessions
+import ./skills { Skills }
+import ./state { database }
+
+pub fn add_routes(edit router: http.Router<Text>) {
+  router.write("POST /me/profile", create_profile)
+  router.read("GET /me/profile", show_profile)
+  router.write("PUT /me/limits", set_limits)
+}
+
+data SessionResponse is Json { attempts: Int, fatigue: Int, warm_up_moves_left: Int }
+
+data ProfileResponse is Json { abilities: Map<Text, Int>, limits: Limits, session: SessionResponse }
+
+fn describe(climber: Climber, now: Moment) -> ProfileResponse {
+  session = climber.session_at(now)
+  ProfileResponse {
+    abilities: Map.of(Style.all, style => ("{style.name}", Int(climber.skills.of(style).ability))),
+    limits: climber.limits,
+    session: SessionResponse {
+      attempts: session.attempts,
+      fatigue: session.fatigue(),
+      warm_up_moves_left: max(sessions.warm_up_moves - session.moves_held, 0),
+    },
+  }
+}
+
+data NewProfile is Json { level: Level, limits: Limits = climbers.usual_limits }
+
+fn create_profile(caller: SignedIn<Text>, request: Request, new: NewProfile) -> Response {
+  database.write(request, caller, (state, tx) => {
+    viewer = access.writer_for(tx)
+    if state.climbers.has(viewer.id()) {
+      fail error.conflict("You already have a profile.", code: "has_profile")
+    }
+
+    climber = Climber { skills: Skills(new.level), limits: new.limits }
+    access.save_climber(edit state, viewer, climber)
+    Created(describe(climber, tx.now)).respond()
+  })
+}
+
+fn show_profile(caller: SignedIn<Text>, request: Request) -> ProfileResponse {
+  now = Clock.now()
+  database.read(request, state => describe(access.climber(state, access.viewer_for(caller)), now))
+}
+
+fn set_limits(caller: SignedIn<Text>, request: Request, limits: Limits) -> Response {
+  database.write(request, caller, (state, tx) => {
+    viewer = access.writer_for(tx)
+    climber = Climber { ..access.climber(state, viewer), limits }
+    access.save_climber(edit state, viewer, climber)
+    http.json_of(200, describe(climber, tx.now))
+  })
+}

@@ -1,0 +1,24 @@
+// All that the coach knows about one climber.
+import json { Json }
+import ./sessions { Session }
+import ./skills { Skills }
+
+pub type AttemptLimit = Int where 1 <= it <= 1_000
+
+// How many attempts she wants in a session, in all and on any one climb.
+pub data Limits { per_session: AttemptLimit, per_climb: AttemptLimit }
+pub Limits is Json
+
+pub const usual_limits = Limits { per_session: 25, per_climb: 4 }
+
+pub data Climber {
+  skills: Skills,
+  limits: Limits = usual_limits,
+  last_attempt_at: Moment? = none,
+  last_session: Session = Session {},  // as her last attempt left it
+}
+
+pub fn Climber.session_at(self, now: Moment) -> Session {
+  last_attempt_at = @last_attempt_at else return Session {}
+  @last_session.after_break(now - last_attempt_at)
+}
