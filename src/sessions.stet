@@ -1,5 +1,6 @@
 // One visit to the gym: how tired and how warm a climber is, and how many attempts she has made.
 // Fatigue is measured in the points of ability that it takes away.
+import ./falls { Fall }
 
 pub const warm_up_moves = 12
 
@@ -24,8 +25,10 @@ pub data Session {
   attempts: Size = 0,
   attempts_by_climb: Map<Text, Size> = Map(),
   moves_held: Size = 0,  // since she was last cold
-  pump: Pump = 0,        // the fatigue that a rest takes away
-  effort: Size = 0,      // the sum of all that she's done, which no rest takes away
+  pump: Pump = 0,  // the fatigue that a rest takes away
+  effort: Size = 0,  // the sum of all that she's done, which no rest takes away
+  moves_fallen_on: Set<(Text, Int)> = Set(),  // by climb and move number
+  last_fall: Fall? = none,  // unless she has topped a climb since
 }
 
 pub fn Session.fatigue(self) -> Int {

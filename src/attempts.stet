@@ -1,0 +1,125 @@
+// One attempt at a climb, and what the coach learns from it.
+import json { Json }
+import ./climbers { Climber }
+import ./climbs { Move, Moves, Style }
+import ./falls { Circumstances, Fall }
+import ./sessions { Session }
+import ./skills { Chance, Skills, hold_chance }
+
+pub type Outcome = fell | topped
+pub Outcome is Json
+
+// The moves that she touched. Those above a fall are left out, so nothing can learn from them.
+pub type Attempt {
+  pub readonly climb_id: Text,
+  pub readonly held: List<Move>,
+  pub readonly fell_on: Move?,
+}
+
+// `reached` is the number of the last move that she tried, counting from 1. Returns none if the
+// climb has no such move, or if she says that she topped it before its last.
+pub fn Attempt.of(climb_id: Str, moves: Moves, reached: Int, outcome: Outcome) -> Attempt? {
+  claim (result is not none)
+    == (1 <= reached <= moves.size and (outcome is :fell or reached == moves.size))
+  claim if result is some(attempt) {
+    match outcome {
+      :fell => attempt.held == moves[..reached - 1] and attempt.fell_on == moves[reached - 1]
+      :topped => attempt.held == moves and attempt.fell_on is none
+    }
+  }
+
+  if reached < 1 or reached > moves.size { return none }
+  match outcome {
+    :fell => Attempt { climb_id, held: moves[..reached - 1], fell_on: moves[reached - 1] }
+    :topped => if reached == moves.size {
+      Attempt { climb_id, held: moves, fell_on: none }
+    } else {
+      none
+    }
+  }
+}
+
+// Two climbs that are the same up to a fall teach the same, whatever comes above it.
+pub proof fn moves_above_a_fall_are_ignored(climb_id: Str, a: Moves, b: Moves, reached: Int) {
+  require 1 <= reached <= min(a.size, b.size), a[..reached] == b[..reached]
+
+  claim Attempt.of(climb_id, a, reached, :fell) == Attempt.of(climb_id, b, reached, :fell)
+}
+
+spec fn Attempt.touches(self, style: Style) -> Bool {
+  @fell_on?.style == style or any move in @held { move.style == style }
+}
+
+// A fall from tiredness shows that she's more tired than was thought, by this much.
+const unseen_fatigue = 20
+
+// Updates her abilities and her session. Returns the chance that she was given of holding each move
+// that she touched, before it was known whether she had.
+pub fn record(edit climber: Climber, attempt: Attempt, now: Moment) -> List<Chance> {
+  spec before = (old climber).skills
+  spec session_before = (old climber).session_at(now)
+
+  claim result.size == attempt.held.size + if attempt.fell_on is none { 0 } else { 1 }
+
+  claim every style: Style {
+    attempt.touches(style) or climber.skills.of(style) == before.of(style)
+  }
+
+  // Only a fall costs her ability, only in that move's style, and not if she fell from tiredness.
+  claim every style: Style {
+    if climber.skills.of(style).ability < before.of(style).ability {
+      attempt.fell_on?.style == style
+        and climber.last_session.last_fall is some(fall)
+        and fall.cause is not :tiredness
+    }
+  }
+
+  // Every attempt counts toward her limits, and only the moves that she held warm her up.
+  claim climber.last_attempt_at == now and climber.limits == old climber.limits
+  claim climber.last_session.attempts == session_before.attempts + 1
+  claim climber.last_session.attempts_on(attempt.climb_id)
+    == session_before.attempts_on(attempt.climb_id) + 1
+  claim climber.last_session.moves_held == session_before.moves_held + attempt.held.size
+
+  var session = climber.session_at(now), chances = List<Chance>()
+  started_rested = session.is_rested()
+  for move in attempt.held {
+    chances.push(try_move(edit session, climber.skills, move))
+    climber.skills.learn_from_hold(move)
+  }
+
+  session.last_fall = none
+  if attempt.fell_on is some(move) {
+    (climb_id, move_number) = (attempt.climb_id, attempt.held.size + 1)
+    tired_chance = try_move(edit session, climber.skills, move)
+    chances.push(tired_chance)
+    cause = falls.diagnose(Circumstances {
+      fresh_chance: hold_chance(climber.skills.margin(move)),
+      tired_chance,
+      started_rested,
+      fell_here_before: session.moves_fallen_on.has((climb_id, move_number)),
+    })
+
+    match cause {
+      :tiredness => session.tire(unseen_fatigue)
+      :technique | :slip => climber.skills.learn_from_fall(move, tired_chance)
+    }
+
+    session.moves_fallen_on.add((climb_id, move_number))
+    session.last_fall = Fall { climb_id, move_number, move, cause }
+  }
+
+  session.count_attempt(attempt.climb_id)
+  session.moves_held += attempt.held.size
+  climber.last_session = session
+  climber.last_attempt_at = now
+  chances
+}
+
+// Returns her chance of holding the move, and tires her by it.
+fn try_move(edit session: Session, abilities: Skills, move: Move) -> Chance {
+  margin = abilities.margin(move)
+  chance = hold_chance(margin - session.fatigue())
+  session.tire(sessions.effort_of_move(margin))
+  chance
+}
