@@ -6,7 +6,6 @@ import server/verbs { Verbs }
 import ./access
 import ./climbers { Climber, Limits }
 import ./climbs { Level, Style }
-import ./sessions
 import ./skills { Skills }
 import ./state { database }
 
@@ -16,21 +15,11 @@ pub fn add_routes(edit router: http.Router<Text>) {
   router.write("PUT /me/limits", set_limits)
 }
 
-data SessionResponse is Json { attempts: Int, fatigue: Int, warm_up_moves_left: Int }
+data ProfileResponse is Json { abilities: Map<Text, Int>, limits: Limits }
 
-data ProfileResponse is Json { abilities: Map<Text, Int>, limits: Limits, session: SessionResponse }
-
-fn describe(climber: Climber, now: Moment) -> ProfileResponse {
-  session = climber.session_at(now)
-  ProfileResponse {
-    abilities: Map.of(Style.all, style => ("{style.name}", Int(climber.skills.of(style).ability))),
-    limits: climber.limits,
-    session: SessionResponse {
-      attempts: session.attempts,
-      fatigue: session.fatigue(),
-      warm_up_moves_left: max(sessions.warm_up_moves - session.moves_held, 0),
-    },
-  }
+fn describe(climber: Climber) -> ProfileResponse {
+  abilities = Map.of(Style.all, style => ("{style.name}", Int(climber.skills.of(style).ability)))
+  ProfileResponse { abilities, limits: climber.limits }
 }
 
 data NewProfile is Json { level: Level, limits: Limits = climbers.usual_limits }
@@ -44,13 +33,12 @@ fn create_profile(caller: SignedIn<Text>, request: Request, new: NewProfile) -> 
 
     climber = Climber { skills: Skills(new.level), limits: new.limits }
     access.save_climber(edit state, viewer, climber)
-    Created(describe(climber, tx.now)).respond()
+    Created(describe(climber)).respond()
   })
 }
 
 fn show_profile(caller: SignedIn<Text>, request: Request) -> ProfileResponse {
-  now = Clock.now()
-  database.read(request, state => describe(access.climber(state, access.viewer_for(caller)), now))
+  database.read(request, state => describe(access.climber(state, access.viewer_for(caller))))
 }
 
 fn set_limits(caller: SignedIn<Text>, request: Request, limits: Limits) -> Response {
@@ -58,6 +46,6 @@ fn set_limits(caller: SignedIn<Text>, request: Request, limits: Limits) -> Respo
     viewer = access.writer_for(tx)
     climber = Climber { ..access.climber(state, viewer), limits }
     access.save_climber(edit state, viewer, climber)
-    http.json_of(200, describe(climber, tx.now))
+    http.json_of(200, describe(climber))
   })
 }

@@ -14,7 +14,6 @@ test "a profile starts every style at the level that she gives, and is made only
     profile = ann.get("/me/profile")
     expect Style.all.all(style => profile.int_at("abilities.{style.name}") == 400)
     expect profile.json_at("limits") == `{"per_session":25,"per_climb":4}`
-    expect profile.json_at("session") == `{"attempts":0,"fatigue":0,"warm_up_moves_left":12}`
   })
 }
 

@@ -23,3 +23,11 @@ pub type Name = Text where 1 <= it.size <= 200
 pub data Climb { name: Name, moves: Moves, removed_at: Moment? = none }
 
 pub fn Climb.is_on_wall(self) -> Bool { @removed_at is none }
+
+// She may have been on it just before it came down, and that attempt still tired her.
+const late_report_grace = 1h
+
+pub fn Climb.takes_reports(self, now: Moment) -> Bool {
+  removed_at = @removed_at else return true
+  now - removed_at < late_report_grace
+}

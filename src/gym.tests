@@ -1,6 +1,6 @@
 // Helpers for the tests that run the real server on a simulated network, disk and clock.
 import json
-import server/scenarios { TestClient, anonymous, as_user }
+import server/scenarios { Reply, TestClient, anonymous, as_user }
 import ./climbs { Level, Move, Style }
 import ./main
 
@@ -33,4 +33,17 @@ pub fn climb_json(name: Str, style: Style, difficulties: [Level]) -> Text {
 // Returns the new climb's id.
 pub fn set_climb(setter: TestClient, name: Str, style: Style, difficulties: [Level]) -> Text {
   setter.post("/climbs", climb_json(name, style, difficulties)).text_at("id")
+}
+
+pub fn fall(climber: TestClient, climb_id: Str, reached: Int) -> Reply {
+  report(climber, climb_id, reached, "fell")
+}
+
+pub fn top(climber: TestClient, climb_id: Str, reached: Int) -> Reply {
+  report(climber, climb_id, reached, "topped")
+}
+
+fn report(climber: TestClient, climb_id: Str, reached: Int, outcome: Str) -> Reply {
+  body = json.object().put("reached", reached).put("outcome", outcome).finish()
+  climber.post("/climbs/{climb_id}/attempts", body)
 }

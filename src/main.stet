@@ -1,6 +1,8 @@
 // A coach for a bouldering gym. NOTES.md has the rules in a climber's words.
 //
 // What must never happen, and what stops it:
+// - A fall teaches something about the moves above it. An `Attempt` doesn't hold them.
+// - A fall from tiredness lowers an ability. `attempts.record` claims that it doesn't.
 // - Someone who isn't a setter changes the wall. `State.rules` refuses that, whichever route tries.
 // - A climb is erased, rewritten or put back on the wall. `State.rules` refuses that too.
 // - Someone reads or changes another climber's record. The claim below and `State.rules` stop that.
@@ -17,6 +19,7 @@ import server/saved_state
 import ./access
 import ./accounts
 import ./climber_routes
+import ./session_routes
 import ./state { database }
 import ./wall_routes
 
@@ -27,6 +30,7 @@ claim never uses private_rows.read_as except [access.viewer_for, access.writer_f
 fn add_routes(edit router: http.Router<Text>) {
   accounts.add_routes(edit router)
   climber_routes.add_routes(edit router)
+  session_routes.add_routes(edit router)
   wall_routes.add_routes(edit router)
   router.health("/healthz", () => true)
 }

@@ -1,19 +1,20 @@
 // Tests of the server as a whole: who may send each request, and what survives a failure.
+import tasks
 import server/access_test { Customer }
 import server/request_search
-import server/scenarios { day, wait }
-import ./gym { log_in, new_climber, set_climb, sign_up, with_server }
+import server/scenarios { Reply, TestClient, day, wait }
+import ./gym { fall, log_in, new_climber, set_climb, sign_up, top, with_server }
 
 with scenarios
 
 // The tests that take this find each route by themselves.
 fn set_up_customer(name: Str) -> Customer {
   (owner, spare, head) = (new_climber(name, 400), log_in(name), log_in("head"))
-  _ = set_climb(head, "Ladder", :crimp, [100, 100])
+  _ = fall(owner, set_climb(head, "Ladder", :crimp, [100, 400]), 2)
   Customer {
     people: [owner],
     staff: [head],
-    staff_only: ["POST DELETE /climbs/*", "/setters/*"],
+    staff_only: ["POST /climbs", "DELETE /climbs/:id", "/setters/*"],
     leavers: [(spare, spare.new_request("POST", "/logout", ""))],
   }
 }
@@ -23,6 +24,7 @@ test "each route keeps climbers apart" {
   access_test.run(with_server, set_up_customer, [
     :shared("GET /climbs"),
     :shared("GET /climbs/:id"),
+    :shared_input("POST /climbs/:id/attempts", "id"),
   ])
 }
 
@@ -36,5 +38,27 @@ test "an old session needs the password to delete the account" {
     wait(day)
     expect ann.delete("/me").status() == 403
     expect ann.call("DELETE", "/me", `{"password":"ann password"}`).status() == 204
+  })
+}
+
+fn report_with_key(climber: TestClient, climb_id: Str, key: Int) -> Reply {
+  top(climber.with_header("idempotency-key", "key-{key}"), climb_id, 1)
+}
+
+// This runs many times, each with a different crash, power loss, full disk or failed sync.
+test "whatever fails, an acknowledged attempt is kept and a retry doesn't count it twice" {
+  with_server(() => {
+    ann = new_climber("ann", 400)
+    id = set_climb(log_in("head"), "Arete", :pinch, [500])
+    replies = simulate(() => tasks.map_index(3, key => report_with_key(ann, id, key)))
+    acknowledged = replies.count(reply => reply.end is :status(201))
+
+    // Each top raises her ability by a known amount, which unlike her fatigue doesn't fade.
+    after_tops = [400, 511, 563, 584]
+    expect after_tops[acknowledged..].has(ann.get("/me/profile").int_at("abilities.pinch"))
+
+    retries = tasks.map_index(3, key => report_with_key(ann, id, key))
+    expect retries.all(reply => reply.status() == 201)
+    expect ann.get("/me/profile").int_at("abilities.pinch") == after_tops[3]
   })
 }
