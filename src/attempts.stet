@@ -3,8 +3,7 @@ import json { Json }
 import ./climbers { Climber }
 import ./climbs { Move, Moves, Style }
 import ./falls { Circumstances, Fall }
-import ./sessions { Session }
-import ./skills { Chance, Skills, hold_chance }
+import ./skills { Chance, hold_chance }
 
 pub type Outcome = fell | topped
 pub Outcome is Json
@@ -84,14 +83,14 @@ pub fn record(edit climber: Climber, attempt: Attempt, now: Moment) -> List<Chan
   var session = climber.session_at(now), chances = List<Chance>()
   started_rested = session.is_rested()
   for move in attempt.held {
-    chances.push(try_move(edit session, climber.skills, move))
+    chances.push(session.try_move(climber.skills.margin(move)))
     climber.skills.learn_from_hold(move)
   }
 
   session.last_fall = none
   if attempt.fell_on is some(move) {
     (climb_id, move_number) = (attempt.climb_id, attempt.held.size + 1)
-    tired_chance = try_move(edit session, climber.skills, move)
+    tired_chance = session.try_move(climber.skills.margin(move))
     chances.push(tired_chance)
     cause = falls.diagnose(Circumstances {
       fresh_chance: hold_chance(climber.skills.margin(move)),
@@ -114,12 +113,4 @@ pub fn record(edit climber: Climber, attempt: Attempt, now: Moment) -> List<Chan
   climber.last_session = session
   climber.last_attempt_at = now
   chances
-}
-
-// Returns her chance of holding the move, and tires her by it.
-fn try_move(edit session: Session, abilities: Skills, move: Move) -> Chance {
-  margin = abilities.margin(move)
-  chance = hold_chance(margin - session.fatigue())
-  session.tire(sessions.effort_of_move(margin))
-  chance
 }

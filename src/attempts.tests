@@ -1,4 +1,6 @@
 import ./climbs { Level }
+import ./sessions { Session }
+import ./skills { Skills }
 
 fn crimp(difficulty: Level) -> Move { Move { style: :crimp, difficulty } }
 

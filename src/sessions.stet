@@ -1,6 +1,7 @@
 // One visit to the gym: how tired and how warm a climber is, and how many attempts she has made.
 // Fatigue is measured in the points of ability that it takes away.
 import ./falls { Fall }
+import ./skills { Chance }
 
 pub const warm_up_moves = 12
 
@@ -52,11 +53,19 @@ pub fn Session.count_attempt(edit self, climb_id: Str) {
 
 // The effort of trying a move that she's `margin` points stronger than. Even an easy move costs
 // something, and she can't give more than everything to one that's far too hard.
-pub fn effort_of_move(margin: Int) -> Size { (12 - margin / 15).clamp(2, 20) }
+fn effort_of_move(margin: Int) -> Size { (12 - margin / 15).clamp(2, 20) }
 
 pub fn Session.tire(edit self, effort: Size) {
   @pump = min(@pump + effort, max_pump)
   @effort += effort
+}
+
+// Returns her chance of holding a move that she's `margin` points stronger than when she's fresh,
+// and tires her by it.
+pub fn Session.try_move(edit self, margin: Int) -> Chance {
+  chance = skills.hold_chance(margin - @fatigue())
+  @tire(effort_of_move(margin))
+  chance
 }
 
 // The session as it stands once she has been off the wall for `pause`. That's negative if the clock

@@ -1,0 +1,138 @@
+// Chooses what a climber does next.
+import json { Json }
+import ./climbers { Climber }
+import ./climbs { Climb, Move }
+import ./falls { Fall }
+import ./sessions { Session }
+import ./skills { Chance, Skills, certain }
+
+pub data Candidate { id: Text, climb: Climb, is_topped: Bool = false }
+
+// From the most pressing to the least.
+pub type Purpose =
+  | second_chance  // The fall was tiredness or a slip, so the climb is still the right one.
+  | warm_up
+  | practice  // It has an easier move in the style that stopped her.
+  | challenge
+  | only_option  // It has just stopped her for lack of technique, but there's nothing else.
+
+pub Purpose is Json
+
+pub data Offer { candidate: Candidate, purpose: Purpose, top_chance: Chance }
+
+pub fn Offer.is_retry(self) -> Bool { @purpose is :second_chance | :only_option }
+
+pub type Rest = limit_reached | recovering(Duration) | nothing_to_warm_up_on | nothing_suitable
+pub type Advice = rest(Rest) | offer(Offer)
+
+pub fn advise(climber: Climber, wall: [Candidate], now: Moment) -> Advice {
+  claim if result is :offer(offer) {
+    wall.has(offer.candidate) and is_safe_to_offer(climber, offer.candidate, now)
+  }
+
+  // She's told to rest exactly when she needs to, or nothing is safe.
+  claim (result is :offer(_))
+    == (climber.session_at(now).is_rested()
+      and any candidate in wall { is_safe_to_offer(climber, candidate, now) })
+
+  session = climber.session_at(now)
+  if session.attempts >= climber.limits.per_session { return :rest(:limit_reached) }
+  if not session.is_rested() { return :rest(:recovering(session.rest_needed())) }
+
+  best = wall
+      .filter(candidate => is_allowed(climber, session, candidate))
+      .min_by(candidate => rank(session, appraise(climber.skills, session, candidate)))
+    else return :rest(if session.is_warm() { :nothing_suitable } else { :nothing_to_warm_up_on })
+  :offer(appraise(climber.skills, session, best))
+}
+
+// The promises in README.md, in terms of what's stored. It shares no rule or limit with the code.
+spec fn is_safe_to_offer(climber: Climber, candidate: Candidate, now: Moment) -> Bool {
+  last = climber.last_session
+  is_warm = climber.last_attempt_at is some(at) and 0s <= now - at < 30m and last.moves_held >= 12
+  is_same_session = climber.last_attempt_at is some(at) and now - at < 3h
+  has_attempts_left = not is_same_session
+    or (last.attempts < climber.limits.per_session
+      and (last.attempts_by_climb.get(candidate.id) else 0) < climber.limits.per_climb)
+
+  candidate.climb.removed_at is none and has_attempts_left and every move in candidate.climb.moves {
+    ability = climber.skills.of(move.style).ability
+    move.difficulty <= ability + 100
+      and (is_warm or move.difficulty <= ability - 150 or move.difficulty <= 100)
+  }
+}
+
+const easy_margin = 150
+
+// These moves are easy for anyone, or a beginner would have nothing to warm up on.
+const beginner_difficulty = 100
+
+// She'd hold a move that's any further above her less than one time in thirteen.
+const furthest_reach = 100
+
+fn is_hard(abilities: Skills, move: Move) -> Bool {
+  move.difficulty > beginner_difficulty and abilities.margin(move) < easy_margin
+}
+
+fn is_allowed(climber: Climber, session: Session, candidate: Candidate) -> Bool {
+  moves = candidate.climb.moves
+  candidate.climb.is_on_wall()
+    and session.attempts_on(candidate.id) < climber.limits.per_climb
+    and moves.all(move => climber.skills.margin(move) >= -furthest_reach)
+    and (session.is_warm() or not moves.any(move => is_hard(climber.skills, move)))
+}
+
+fn appraise(abilities: Skills, session: Session, candidate: Candidate) -> Offer {
+  top_chance = chance_of_topping(abilities, session, candidate.climb.moves)
+  purpose: Purpose = match session.last_fall {
+    some(fall) if fall.climb_id == candidate.id => if fall.cause is :technique {
+      :only_option
+    } else {
+      :second_chance
+    }
+    _ if not session.is_warm() => :warm_up
+    some(fall) if is_practice(abilities, fall, candidate.climb, top_chance) => :practice
+    else => :challenge
+  }
+
+  Offer { candidate, purpose, top_chance }
+}
+
+// This counts her fatigue now, and what each move would add to it.
+fn chance_of_topping(abilities: Skills, session: Session, moves: [Move]) -> Chance {
+  var trial = Session { pump: session.pump, effort: session.effort }, millionths = 1_000_000
+  for move in moves {
+    millionths = millionths * trial.try_move(abilities.margin(move)) / certain
+  }
+
+  millionths / 1_000
+}
+
+// Practice is no use on a climb that would stop her somewhere else.
+const least_practice_chance: Chance = 250
+
+fn is_practice(abilities: Skills, fall: Fall, climb: Climb, top_chance: Chance) -> Bool {
+  fall.cause is :technique and top_chance >= least_practice_chance and climb.moves.any(move => {
+    move.style == fall.move.style
+      and move.difficulty < fall.move.difficulty
+      and abilities.margin(move) < easy_margin
+  })
+}
+
+fn rank(session: Session, offer: Offer) -> (Int, Int) {
+  (Int(offer.purpose), misfit(session, offer))
+}
+
+const warm_up_chance: Chance = 900
+const working_chance: Chance = 500  // An even chance is the one whose result teaches the most.
+const repeat_penalty = 100
+const topped_penalty = 200
+
+// How far an offer is from the ideal one, in thousandths of a chance. The penalties keep her moving
+// around the wall, and toward the climbs that she hasn't done yet.
+fn misfit(session: Session, offer: Offer) -> Int {
+  repeats = repeat_penalty * session.attempts_on(offer.candidate.id)
+  if not session.is_warm() { return (offer.top_chance - warm_up_chance).abs() + repeats }
+  topped = if offer.candidate.is_topped { topped_penalty } else { 0 }
+  (offer.top_chance - working_chance).abs() + repeats + topped
+}

@@ -1,0 +1,92 @@
+import ./climbers { Limits }
+import ./climbs { Level, Style }
+
+const start = Moment.epoch()
+
+fn one_move(id: Str, style: Style, difficulty: Level) -> Candidate {
+  Candidate { id, climb: Climb { name: id, moves: [Move { style, difficulty }] } }
+}
+
+// Her ability is 500 in every style.
+fn climber_in(session: Session) -> Climber {
+  Climber { skills: Skills(500), last_attempt_at: start, last_session: session }
+}
+
+fn warm_climber() -> Climber { climber_in(Session { moves_held: 12 }) }
+
+// She has just fallen off a crimp of 550, on the climb "project".
+fn fallen_climber(cause: falls.Cause) -> Climber {
+  move = Move { style: :crimp, difficulty: 550 }
+  fall = Fall { climb_id: "project", move_number: 1, move, cause }
+  climber_in(Session { moves_held: 12, last_fall: fall })
+}
+
+fn choice(climber: Climber, wall: [Candidate], after: Duration = 0s) -> Text {
+  match advise(climber, wall, start + after) {
+    :offer(offer) => "{offer.purpose.name} {offer.candidate.id}"
+    :rest(:recovering(time)) => "rest {time.seconds()}"
+    :rest(:limit_reached) => "limit reached"
+    :rest(:nothing_to_warm_up_on) => "nothing to warm up on"
+    :rest(:nothing_suitable) => "nothing suitable"
+  }
+}
+
+test "a hard climb waits for the warm-up, even if there's nothing else" {
+  (easy, hard) = (one_move("easy", :slab, 350), one_move("hard", :slab, 351))
+  almost_warm = climber_in(Session { moves_held: 11 })
+  expect choice(almost_warm, [hard, easy]) == "warm_up easy"
+  expect choice(almost_warm, [hard]) == "nothing to warm up on"
+  expect choice(warm_climber(), [hard]) == "challenge hard"
+  expect choice(warm_climber(), [hard], after: 30m) == "nothing to warm up on"
+  expect choice(warm_climber(), [hard], after: 0s - 24h) == "nothing to warm up on"
+}
+
+test "a beginner can warm up on the gym's easiest moves" {
+  expect choice(Climber { skills: Skills(0) }, [one_move("jugs", :slab, 100)]) == "warm_up jugs"
+}
+
+test "a warm climber gets an even chance, on a new climb if one is close enough" {
+  (even, near) = (one_move("even", :slab, 500), one_move("near", :slab, 475))
+  easy = one_move("easy", :slab, 300)
+  expect choice(warm_climber(), [easy, near, even]) == "challenge even"
+  expect choice(warm_climber(), [Candidate { ..even, is_topped: true }, near]) == "challenge near"
+  expect choice(warm_climber(), [Candidate { ..even, is_topped: true }, easy]) == "challenge even"
+}
+
+test "as the session wears her down, she's given easier climbs" {
+  wall = [one_move("even", :slab, 500), one_move("easier", :slab, 440)]
+  expect choice(climber_in(Session { moves_held: 12, effort: 1_200 }), wall) == "challenge easier"
+}
+
+test "tiredness or a slip gets a retry, and weak technique gets practice in that style" {
+  (project, drill) = (one_move("project", :crimp, 550), one_move("drill", :crimp, 420))
+  others = [one_move("slab", :slab, 500), one_move("trivial", :crimp, 350)]
+  expect choice(fallen_climber(each(:tiredness, :slip)), [drill, project])
+    == "second_chance project"
+  expect choice(fallen_climber(:technique), [project, others[0], drill]) == "practice drill"
+  expect choice(fallen_climber(:technique), [project, others[0], others[1]]) == "challenge slab"
+  expect choice(fallen_climber(:technique), [project]) == "only_option project"
+}
+
+test "a pumped climber rests first" {
+  (pumped, wall) = (climber_in(Session { moves_held: 12, pump: 40 }), [one_move("a", :slab, 500)])
+  expect choice(pumped, wall) == "rest 300"
+  expect choice(pumped, wall, after: 300s) == "challenge a"
+}
+
+test "nothing is offered past her limits, not even a retry, until the next session" {
+  wall = [one_move("project", :crimp, 300), one_move("other", :slab, 200)]
+  var climber = Climber { ..fallen_climber(:slip), limits: Limits { per_session: 3, per_climb: 2 } }
+  for _ in 0..2 { climber.last_session.count_attempt("project") }
+  expect choice(climber, wall) == "challenge other"
+  climber.last_session.count_attempt("other")
+  expect choice(climber, wall, after: 3h - 1s) == "limit reached"
+  expect choice(climber, wall, after: 3h) == "warm_up project"
+}
+
+test "a climb that's removed or far beyond her isn't offered" {
+  var project = one_move("project", :crimp, 550)
+  project.climb.removed_at = start
+  expect choice(fallen_climber(:slip), [project, one_move("far", :slab, 601)]) == "nothing suitable"
+  expect choice(warm_climber(), []) == "nothing suitable"
+}
