@@ -5,7 +5,7 @@ import server/members
 import server/private_rows { Private, Reader }
 import server/saved_state { Tx }
 import server/verbs
-import ./climbers { Climber }
+import ./climbers { Climber, Progress }
 import ./state { State }
 
 pub const climber_role = 0
@@ -49,4 +49,13 @@ pub fn climber(state: State, viewer: Viewer) -> Climber {
 
 pub fn save_climber(edit state: State, viewer: Viewer, take changed: Climber) {
   state.climbers.put(viewer.id(), Private(viewer.id(), changed))
+}
+
+pub fn progress(state: State, viewer: Viewer, climb_id: Str) -> Progress {
+  stored = state.progress.get((viewer.id(), climb_id)) else return Progress {}
+  stored.read(viewer.reader) else panic("a climber's progress is stored under her own id")
+}
+
+pub fn save_progress(edit state: State, viewer: Viewer, climb_id: Str, changed: Progress) {
+  state.progress.put((viewer.id(), climb_id), Private(viewer.id(), changed))
 }

@@ -22,3 +22,6 @@ pub fn Climber.session_at(self, now: Moment) -> Session {
   last_attempt_at = @last_attempt_at else return Session {}
   @last_session.after_break(now - last_attempt_at)
 }
+
+// How far she has ever got on one climb.
+pub data Progress { is_topped: Bool = false }

@@ -2,7 +2,8 @@
 import tasks
 import server/access_test { Customer }
 import server/request_search
-import server/scenarios { Reply, TestClient, day, wait }
+import server/scenarios { Reply, TestClient, anonymous, day, wait }
+import server/two_worlds
 import ./gym { fall, log_in, new_climber, set_climb, sign_up, top, with_server }
 
 with scenarios
@@ -30,6 +31,15 @@ test "each route keeps climbers apart" {
 
 test "no sequence of requests breaks a rule" (seed: request_search.Seed) {
   request_search.run(with_server, seed, set_up_customer)
+}
+
+// Ann climbs in only one of two worlds, and the others try every route in both.
+test "no other climber can tell that Ann has been climbing" {
+  two_worlds.run(with_server, worlds => {
+    (ann, bo) = (new_climber("ann", 400), new_climber("bo", 400))
+    id = set_climb(log_in("head"), "Ladder", :crimp, [100, 100])
+    _ = worlds.secretly(owner: ann, outsiders: [bo, anonymous()], () => fall(ann, id, 2))
+  })
 }
 
 test "an old session needs the password to delete the account" {

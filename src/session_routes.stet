@@ -3,16 +3,20 @@ import error
 import json { Json }
 import server/http { Created, Reply, Request, Response, SignedIn }
 import server/verbs { Verbs }
-import ./access
+import ./access { Viewer }
+import ./advice_response { AdviceResponse }
 import ./attempts { Attempt, Outcome }
+import ./climbers { Progress }
 import ./climbs { Style }
+import ./coach { Candidate }
 import ./falls { Cause, Fall }
 import ./sessions { Session }
-import ./state { database }
+import ./state { database, State }
 
 pub fn add_routes(edit router: http.Router<Text>) {
   router.write("POST /climbs/:id/attempts", report_attempt)
   router.read("GET /me/session", show_session)
+  router.read("GET /me/next", show_advice)
 }
 
 data SessionResponse is Json { attempts: Int, fatigue: Int, warm_up_moves_left: Int }
@@ -32,10 +36,26 @@ fn show_session(caller: SignedIn<Text>, request: Request) -> SessionResponse {
   })
 }
 
+fn advise(state: State, viewer: Viewer, now: Moment) -> AdviceResponse {
+  var wall = List<Candidate>()
+  for row in state.climbs.all_with_key(it => it.is_on_wall, true) {
+    is_topped = access.progress(state, viewer, row.key()).is_topped
+    wall.push(Candidate { id: row.key(), climb: row.value(), is_topped })
+  }
+
+  advice_response.describe(coach.advise(access.climber(state, viewer), wall, now))
+}
+
+// Advice is worked out on each request and never stored, so it can't outlast a climb's removal.
+fn show_advice(caller: SignedIn<Text>, request: Request) -> AdviceResponse {
+  now = Clock.now()
+  database.read(request, state => advise(state, access.viewer_for(caller), now))
+}
+
 data Report is Json { reached: Int, outcome: Outcome }
 
 data FallResponse is Json { move: Int, style: Style, cause: Cause }
-data ReportResponse is Json { fall: FallResponse?, session: SessionResponse }
+data ReportResponse is Json { fall: FallResponse?, session: SessionResponse, next: AdviceResponse }
 
 fn describe_fall(fall: Fall) -> FallResponse {
   FallResponse { move: fall.move_number, style: fall.move.style, cause: fall.cause }
@@ -59,9 +79,13 @@ fn report_attempt(caller: SignedIn<Text>, request: Request, id: Str, report: Rep
 
     _ = attempts.record(edit climber, attempt, tx.now)
     access.save_climber(edit state, viewer, climber)
+    if report.outcome is :topped {
+      access.save_progress(edit state, viewer, id, Progress { is_topped: true })
+    }
 
     session = climber.last_session
     fall = session.last_fall.map(last => describe_fall(last))
-    Created(ReportResponse { fall, session: describe_session(session) }).respond()
+    next = advise(state, viewer, tx.now)
+    Created(ReportResponse { fall, session: describe_session(session), next }).respond()
   })
 }

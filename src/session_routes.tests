@@ -1,4 +1,4 @@
-import server/scenarios { wait }
+import server/scenarios { TestClient, wait }
 import ./gym { log_in, new_climber, set_climb, sign_up, top, with_server }
 
 with scenarios
@@ -43,5 +43,71 @@ test "what a climb taught outlasts it, and it takes late reports for an hour" {
     expect top(ann, id, 1).status() == 201
     wait(1m)
     expect top(ann, id, 1).text_at("error") == "removed"
+  })
+}
+
+// Takes any rest that's advised, and returns the advice that follows.
+fn next_after_rest(climber: TestClient) -> Text {
+  var advice = climber.get("/me/next")
+  if advice.text_at("reason") == "recovering" {
+    wait(Duration.from_seconds(advice.int_at("seconds")))
+    advice = climber.get("/me/next")
+  }
+
+  summary = "{advice.text_at("action")} {advice.text_at("reason")}"
+  if advice.text_at("action") == "rest" {
+    summary
+  } else {
+    "{summary} {advice.text_at("climb.name")}"
+  }
+}
+
+test "a session goes from a warm-up through a retry and practice to her limit" {
+  with_server(() => {
+    (ann, head) = (new_climber("ann", 500), log_in("head"))
+    expect ann.put("/me/limits", `{"per_session":5,"per_climb":3}`).status() == 200
+    project = set_climb(head, "Project", :crimp, [450, 450, 450, 450, 450, 450, 450, 520])
+    expect next_after_rest(ann) == "rest nothing_to_warm_up_on"
+
+    ladder = set_climb(head, "Ladder", :slab, [200; 6])
+    for _ in 0..2 {
+      expect next_after_rest(ann) == "climb warm_up Ladder"
+      expect top(ann, ladder, 6).text_at("next.reason") == "recovering"
+    }
+
+    expect next_after_rest(ann) == "climb challenge Project"
+    expect gym.fall(ann, project, 8).text_at("fall.cause") == "tiredness"
+    expect next_after_rest(ann) == "retry second_chance Project"
+    expect gym.fall(ann, project, 8).text_at("fall.cause") == "technique"
+
+    drill = set_climb(head, "Drill", :crimp, [500])
+    expect next_after_rest(ann) == "climb practice Drill"
+    expect top(ann, drill, 1).json_at("next") == `{"action":"rest","reason":"limit_reached"}`
+    wait(3h)
+    expect next_after_rest(ann) == "climb warm_up Ladder"
+  })
+}
+
+test "a removed climb isn't offered again, even as a retry" {
+  with_server(() => {
+    (ann, head) = (new_climber("ann", 900), log_in("head"))
+    id = set_climb(head, "Ladder", :slab, [100])
+    expect gym.fall(ann, id, 1).text_at("next.action") == "retry"
+    expect head.delete("/climbs/{id}").status() == 204
+    expect next_after_rest(ann) == "rest nothing_to_warm_up_on"
+    expect gym.fall(ann, id, 1).text_at("next.action") == "rest"
+  })
+}
+
+test "she's steered toward the climbs that she hasn't topped, in later sessions too" {
+  with_server(() => {
+    (ann, head) = (new_climber("ann", 900), log_in("head"))
+    first = set_climb(head, "First", :slab, [100; 12])
+    _ = set_climb(head, "Second", :slab, [100; 12])
+    _ = top(ann, first, 12)
+    wait(3h)
+    third = set_climb(head, "Third", :slab, [100; 12])
+    _ = top(ann, third, 12)
+    expect next_after_rest(ann) == "climb challenge Second"
   })
 }

@@ -3,7 +3,7 @@ import server/private_rows { Private }
 import server/saved_state { Tx }
 import server/store
 import ./access
-import ./climbers { Climber }
+import ./climbers { Climber, Progress }
 import ./climbs { Climb }
 
 pub data ClimbIndexes { is_on_wall: store.Index<Bool> }
@@ -15,6 +15,8 @@ pub ClimbIndexes is store.Indexes<Text, Climb> {
 pub type State {
   pub climbs: store.Table<Text, Climb, store.InMemory, ClimbIndexes> = store.Table(),
   pub climbers: store.Table<Text, Private<Climber>> = store.Table(),  // by member
+  // By member and climb.
+  pub progress: store.Table<(Text, Text), Private<Progress>> = store.Table(),
 }
 
 pub State is store.Tables
@@ -23,8 +25,10 @@ pub const database = saved_state.Database<State>.new()
 
 // Deletes a removed member's record. The library calls it as that member.
 pub fn State.remove_member(edit self, edit tx: Tx, _member_id: Str) {
-  State { climbs: _, climbers: _ } = self  // A new table won't compile until it's listed here.
+  // A new table won't compile until it's listed here.
+  State { climbs: _, climbers: _, progress: _ } = self
   @climbers.remove(tx.user_id)
+  _ = @progress.remove_range(:under(tx.user_id))
 }
 
 pub State is saved_state.Stored {
@@ -32,10 +36,12 @@ pub State is saved_state.Stored {
 
   fn rules(before: State, after: State, edit tx: Tx) {
     // A new table won't compile until it's listed here.
-    State { climbs, climbers } = after
+    State { climbs, climbers, progress } = after
 
     own_record = climbers.all_changes(before.climbers, (id, _, _) => id == tx.user_id)
       and climbers.all_new_values(before.climbers, row => row.owner, id => id == tx.user_id)
+      and progress.all_changes(before.progress, ((id, _), _, _) => id == tx.user_id)
+      and progress.all_new_values(before.progress, row => row.owner, id => id == tx.user_id)
     tx.guard_rule("a climber can change only her own record", own_record)
 
     by_setter = climbs.all_changes(before.climbs, (_, _, _) => tx.role >= access.setter_role)

@@ -50,16 +50,27 @@ test "the wall has at most 1,000 climbs, not counting removed ones" {
     == "The wall already has 1,000 climbs. Remove one first."
 }
 
+fn add_progress(edit state: State, member_id: Str, owner: Str) {
+  state.progress.insert((member_id, "ladder"), Private(owner, Progress {}))
+}
+
 test "a climber can change only her own record" {
   rule = "a climber can change only her own record"
   expect broken_rule("bo", 0, state => state.climbers.insert("bo", record_of("bo"))) is none
   expect broken_rule("bo", 0, state => state.climbers.insert("bo", record_of("ann"))) == rule
   expect broken_rule("head", 2, state => state.climbers.remove("ann")) == rule
+  expect broken_rule("bo", 0, state => add_progress(edit state, "bo", "bo")) is none
+  expect broken_rule("bo", 0, state => add_progress(edit state, "ann", "bo")) == rule
+  expect broken_rule("bo", 0, state => add_progress(edit state, "bo", "ann")) == rule
 }
 
 test "a removed member's record is deleted, and nobody else's is" {
   var state = State {}, tx = saved_state.fake_tx("ann", Moment.epoch())
-  for owner in ["ann", "bo"] { state.climbers.insert(owner, record_of(owner)) }
+  for owner in ["ann", "bo"] {
+    state.climbers.insert(owner, record_of(owner))
+    add_progress(edit state, owner, owner)
+  }
+
   state.remove_member(edit tx, "ann")
-  expect state.climbers.all().keys() == ["bo"]
+  expect state.climbers.all().keys() == ["bo"] and state.progress.all().keys() == [("bo", "ladder")]
 }
