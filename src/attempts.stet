@@ -38,6 +38,11 @@ pub fn Attempt.of(climb_id: Str, moves: Moves, reached: Int, outcome: Outcome) -
   }
 }
 
+// The number of moves that she touched.
+pub fn Attempt.reached(self) -> Int {
+  if @fell_on is none { @held.size } else { @held.size + 1 }
+}
+
 // Two climbs that are the same up to a fall teach the same, whatever comes above it.
 pub proof fn moves_above_a_fall_are_ignored(climb_id: Str, a: Moves, b: Moves, reached: Int) {
   require 1 <= reached <= min(a.size, b.size), a[..reached] == b[..reached]

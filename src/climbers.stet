@@ -24,4 +24,4 @@ pub fn Climber.session_at(self, now: Moment) -> Session {
 }
 
 // How far she has ever got on one climb.
-pub data Progress { is_topped: Bool = false }
+pub data Progress { furthest_move: Size = 0, is_topped: Bool = false }

@@ -6,7 +6,9 @@
 //   `coach.advise` claims that none is.
 // - A fall from tiredness lowers an ability. `attempts.record` claims that it doesn't.
 // - Someone who isn't a setter changes the wall. `State.rules` refuses that, whichever route tries.
-// - A climb is erased, rewritten or put back on the wall. `State.rules` refuses that too.
+// - A climb is erased, rewritten or put back, or takes what it taught with it. `State.rules`
+//   refuses that too.
+// - A climber counts twice on one move. `tallies.count_attempt` claims that she doesn't.
 // - Someone reads or changes another climber's record. The claim below and `State.rules` stop that.
 
 import cores

@@ -6,12 +6,12 @@ import server/verbs { Verbs }
 import ./access { Viewer }
 import ./advice_response { AdviceResponse }
 import ./attempts { Attempt, Outcome }
-import ./climbers { Progress }
 import ./climbs { Style }
 import ./coach { Candidate }
 import ./falls { Cause, Fall }
 import ./sessions { Session }
 import ./state { database, State }
+import ./tallies
 
 pub fn add_routes(edit router: http.Router<Text>) {
   router.write("POST /climbs/:id/attempts", report_attempt)
@@ -77,11 +77,12 @@ fn report_attempt(caller: SignedIn<Text>, request: Request, id: Str, report: Rep
       "must be the number of one of the climb's moves, and its last if you topped it",
     )
 
-    _ = attempts.record(edit climber, attempt, tx.now)
+    var progress = access.progress(state, viewer, id), counts = state.tallies_of(id, climb)
+    chances = attempts.record(edit climber, attempt, tx.now)
+    tallies.count_attempt(edit counts, edit progress, attempt, chances)
     access.save_climber(edit state, viewer, climber)
-    if report.outcome is :topped {
-      access.save_progress(edit state, viewer, id, Progress { is_topped: true })
-    }
+    access.save_progress(edit state, viewer, id, progress)
+    state.tallies.put(id, counts)
 
     session = climber.last_session
     fall = session.last_fall.map(last => describe_fall(last))

@@ -5,6 +5,7 @@ import server/store
 import ./access
 import ./climbers { Climber, Progress }
 import ./climbs { Climb }
+import ./tallies { Tally }
 
 pub data ClimbIndexes { is_on_wall: store.Index<Bool> }
 
@@ -17,16 +18,23 @@ pub type State {
   pub climbers: store.Table<Text, Private<Climber>> = store.Table(),  // by member
   // By member and climb.
   pub progress: store.Table<(Text, Text), Private<Progress>> = store.Table(),
+  pub tallies: store.Table<Text, List<Tally>> = store.Table(),  // by climb
 }
 
 pub State is store.Tables
 
 pub const database = saved_state.Database<State>.new()
 
-// Deletes a removed member's record. The library calls it as that member.
+// One for each of the climb's moves.
+pub fn State.tallies_of(self, climb_id: Str, climb: Climb) -> List<Tally> {
+  @tallies.get(climb_id) else List.filled(climb.moves.size, Tally {})
+}
+
+// Deletes a removed member's record. The library calls it as that member. She stays in the tallies,
+// which name nobody.
 pub fn State.remove_member(edit self, edit tx: Tx, _member_id: Str) {
   // A new table won't compile until it's listed here.
-  State { climbs: _, climbers: _, progress: _ } = self
+  State { climbs: _, climbers: _, progress: _, tallies: _ } = self
   @climbers.remove(tx.user_id)
   _ = @progress.remove_range(:under(tx.user_id))
 }
@@ -36,7 +44,7 @@ pub State is saved_state.Stored {
 
   fn rules(before: State, after: State, edit tx: Tx) {
     // A new table won't compile until it's listed here.
-    State { climbs, climbers, progress } = after
+    State { climbs, climbers, progress, tallies } = after
 
     own_record = climbers.all_changes(before.climbers, (id, _, _) => id == tx.user_id)
       and climbers.all_new_values(before.climbers, row => row.owner, id => id == tx.user_id)
@@ -53,6 +61,15 @@ pub State is saved_state.Stored {
     })
 
     tx.guard_rule("a climb is never erased, given other moves or put back", only_removed)
+
+    lessons_kept = climbs.all_changes(before.climbs, (_, _, _) => false)
+      or (climbers.all_changes(before.climbers, (_, _, _) => false)
+        and progress.all_changes(before.progress, (_, _, _) => false)
+        and tallies.all_changes(before.tallies, (_, _, _) => false))
+    tx.guard_rule("changing the wall leaves all that was learned alone", lessons_kept)
+
+    tallies_kept = tallies.all_changes(before.tallies, (_, _, counts) => counts is not none)
+    tx.guard_rule("a climb's tallies are never erased", tallies_kept)
 
     // Choosing a climb looks at the whole wall, so its size is limited.
     tx.guard_rule(

@@ -12,12 +12,13 @@ fn removed_ladder() -> Climb { Climb { ..ladder(), removed_at: Moment.epoch() } 
 fn record_of(owner: Str) -> Private<Climber> { Private(owner, Climber { skills: Skills(400) }) }
 
 // Returns the rule that this edit breaks, starting from a State that has one climb on the wall,
-// one that's been removed, and Ann's record.
+// one that's been removed and has tallies, and Ann's record.
 fn broken_rule(user_id: Str, role: Int, make_edit: fn(edit State)) -> Text? {
   var before = State {}
   before.climbs.insert("ladder", ladder())
   before.climbs.insert("gone", removed_ladder())
   before.climbers.insert("ann", record_of("ann"))
+  before.tallies.insert("gone", [Tally { climbers: 1 }])
   var after = copy before, tx = saved_state.fake_tx(user_id, Moment.epoch(), role)
   make_edit(edit after)
   saved_state.run_rules(before, after, edit tx)
@@ -73,4 +74,23 @@ test "a removed member's record is deleted, and nobody else's is" {
 
   state.remove_member(edit tx, "ann")
   expect state.climbers.all().keys() == ["bo"] and state.progress.all().keys() == [("bo", "ladder")]
+}
+
+test "removing a climb leaves all that was learned alone" {
+  lesson = each("record", "progress", "tallies")
+  broken = broken_rule("ann", 1, state => {
+    state.climbs.put("ladder", removed_ladder())
+    match lesson {
+      "record" => state.climbers.remove("ann")
+      "progress" => add_progress(edit state, "ann", "ann")
+      else => state.tallies.put("gone", [Tally {}])
+    }
+  })
+
+  expect broken == "changing the wall leaves all that was learned alone"
+}
+
+test "a climb's tallies are never erased" {
+  expect broken_rule("head", 2, state => state.tallies.remove("gone"))
+    == "a climb's tallies are never erased"
 }

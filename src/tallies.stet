@@ -1,0 +1,67 @@
+// How climbers have fared on each move, against what its rating led the coach to expect.
+//
+// A climber counts only the first time that she reaches a move. Otherwise one climber's project
+// would outweigh everyone else's experience of it.
+import ./attempts { Attempt }
+import ./climbers { Progress }
+import ./skills { Chance, certain }
+
+pub data Tally {
+  climbers: Size = 0,
+  stopped: Size = 0,
+  expected_stops: Size = 0,  // in thousandths of a climber
+  variance: Size = 0,        // of the number stopped, in millionths
+}
+
+// `tallies` has one for each of the climb's moves, and `chances` is what `attempts.record`
+// returned.
+pub fn count_attempt(
+  edit tallies: List<Tally>,
+  edit progress: Progress,
+  attempt: Attempt,
+  chances: [Chance],
+) {
+  require chances.size == attempt.reached(), chances.size <= tallies.size
+
+  claim tallies.size == (old tallies).size
+  claim progress.furthest_move == max(old progress.furthest_move, attempt.reached())
+  claim every at in 0..tallies.size {
+    if old progress.furthest_move <= at < attempt.reached() {
+      tallies[at].climbers == (old tallies)[at].climbers + 1
+        and tallies[at].stopped
+          == (old tallies)[at].stopped + if at < attempt.held.size { 0 } else { 1 }
+    } else {
+      tallies[at] == (old tallies)[at]
+    }
+  }
+
+  for at, chance in chances {
+    if at >= progress.furthest_move { tallies[at].add(chance, is_stop: at == attempt.held.size) }
+  }
+
+  progress.furthest_move = max(progress.furthest_move, chances.size)
+  if attempt.fell_on is none { progress.is_topped = true }
+}
+
+// `chance` allows for her ability and her fatigue, so that a move isn't blamed for either.
+fn Tally.add(edit self, chance: Chance, is_stop: Bool) {
+  @climbers += 1
+  if is_stop { @stopped += 1 }
+  @expected_stops += certain - chance
+  @variance += chance * (certain - chance)
+}
+
+const fewest_stops = 3
+const least_excess_share = 150  // in thousandths of those who reached the move
+const least_deviations = 3
+
+// Whether the move stops more climbers than its rating suggests, by enough to matter and by more
+// than luck would. A wall has hundreds of moves, so a looser test would always flag a few.
+pub fn Tally.is_harder_than_rated(self) -> Bool {
+  claim if result { @stopped >= 3 and @stopped * 1_000 >= @expected_stops }
+
+  excess = @stopped * certain - @expected_stops
+  @stopped >= fewest_stops
+    and excess >= least_excess_share * @climbers
+    and excess >= least_deviations * @variance.isqrt()
+}

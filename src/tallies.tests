@@ -1,0 +1,41 @@
+import ./climbs { Move }
+
+// An attempt at a climb of three moves, each of which she had nine chances in ten of holding.
+fn count(
+  edit tallies: List<Tally>,
+  edit progress: Progress,
+  reached: Int,
+  outcome: attempts.Outcome,
+) {
+  moves = List.filled(3, Move { style: :slab, difficulty: 100 })
+  attempt = Attempt.of("arete", moves, reached, outcome) else panic("no such move")
+  count_attempt(edit tallies, edit progress, attempt, List.filled(reached, Chance(900)))
+}
+
+test "a climber counts once on each move that she reaches, however often she tries" {
+  var tallies = List.filled(3, Tally {}), progress = Progress {}
+  for reached in [2, 2, 1, 2] { count(edit tallies, edit progress, reached, :fell) }
+  held = Tally { climbers: 1, stopped: 0, expected_stops: 100, variance: 90_000 }
+  expect tallies == [held, Tally { ..held, stopped: 1 }, Tally {}] and not progress.is_topped
+
+  count(edit tallies, edit progress, 3, :topped)
+  count(edit tallies, edit progress, 3, :fell)
+  expect tallies == [held, Tally { ..held, stopped: 1 }, held] and progress.is_topped
+}
+
+fn is_flagged(climbers: Int, stopped: Int, chance: Chance) -> Bool {
+  var tally = Tally {}
+  for number in 0..climbers { tally.add(chance, is_stop: number < stopped) }
+  tally.is_harder_than_rated()
+}
+
+test "a move is flagged only on enough evidence of a real difference" {
+  expect not is_flagged(0, 0, 998)
+  expect is_flagged(3, 3, 998) and not is_flagged(2, 2, 998)
+  expect is_flagged(100, 16, 998) and not is_flagged(100, 15, 998)
+  expect is_flagged(36, 27, 500) and not is_flagged(36, 26, 500)
+}
+
+test "a move that's rated hard isn't flagged for stopping everyone" {
+  expect not is_flagged(100, 100, 100)
+}
