@@ -23,6 +23,7 @@ import server/saved_state
 import ./access
 import ./accounts
 import ./climber_routes
+import ./report_routes
 import ./session_routes
 import ./state { database }
 import ./wall_routes
@@ -34,6 +35,7 @@ claim never uses private_rows.read_as except [access.viewer_for, access.writer_f
 fn add_routes(edit router: http.Router<Text>) {
   accounts.add_routes(edit router)
   climber_routes.add_routes(edit router)
+  report_routes.add_routes(edit router)
   session_routes.add_routes(edit router)
   wall_routes.add_routes(edit router)
   router.health("/healthz", () => true)

@@ -15,7 +15,7 @@ fn set_up_customer(name: Str) -> Customer {
   Customer {
     people: [owner],
     staff: [head],
-    staff_only: ["POST /climbs", "DELETE /climbs/:id", "/setters/*"],
+    staff_only: ["POST /climbs", "DELETE /climbs/:id", "/reports/*", "/setters/*"],
     leavers: [(spare, spare.new_request("POST", "/logout", ""))],
   }
 }

@@ -31,11 +31,13 @@ fn add_climb(setter: Setter, request: Request, new: NewClimb) -> Response {
   })
 }
 
-type PageSize = Int where 1 <= it <= 200
-data Wanted is http.Query { removed: Bool = false, from: Text = "", limit: PageSize = 50 }
+pub type PageSize = Int where 1 <= it <= 200
+pub data ClimbsWanted { removed: Bool = false, from: Text = "", limit: PageSize = 50 }
+pub ClimbsWanted is http.Query
+
 data ClimbsResponse is Json { climbs: List<ClimbResponse>, next: Text? }
 
-fn list_climbs(_: SignedIn<Text>, request: Request, wanted: Wanted) -> ClimbsResponse {
+fn list_climbs(_: SignedIn<Text>, request: Request, wanted: ClimbsWanted) -> ClimbsResponse {
   database.read(request, state => {
     rows = state.climbs.all_with_key(it => it.is_on_wall, not wanted.removed)
     page = rows.page(wanted.from, wanted.limit, (id, climb) => describe(id, climb))
