@@ -50,26 +50,33 @@ pub State is saved_state.Stored {
       and climbers.all_new_values(before.climbers, row => row.owner, id => id == tx.user_id)
       and progress.all_changes(before.progress, ((id, _), _, _) => id == tx.user_id)
       and progress.all_new_values(before.progress, row => row.owner, id => id == tx.user_id)
-    tx.guard_rule("a climber can change only her own record", own_record)
+    kept_own_record = tx.keeps_rule("a climber can change only her own record", own_record)
+    proved require kept_own_record
 
     by_setter = climbs.all_changes(before.climbs, (_, _, _) => tx.role >= access.setter_role)
-    tx.guard_rule("only a setter can change the wall", by_setter)
+    kept_by_setter = tx.keeps_rule("only a setter can change the wall", by_setter)
+    proved require kept_by_setter
 
     only_removed = climbs.all_changes(before.climbs, (_, old_climb, new_climb) => {
       was = old_climb else return true
       was.is_on_wall() and new_climb is some(now) and now.moves == was.moves
     })
 
-    tx.guard_rule("a climb is never erased, given other moves or put back", only_removed)
+    kept_only_removed =
+      tx.keeps_rule("a climb is never erased, given other moves or put back", only_removed)
+    proved require kept_only_removed
 
-    lessons_kept = climbs.all_changes(before.climbs, (_, _, _) => false)
+    lessons_untouched = climbs.all_changes(before.climbs, (_, _, _) => false)
       or (climbers.all_changes(before.climbers, (_, _, _) => false)
         and progress.all_changes(before.progress, (_, _, _) => false)
         and tallies.all_changes(before.tallies, (_, _, _) => false))
-    tx.guard_rule("changing the wall leaves all that was learned alone", lessons_kept)
+    kept_lessons =
+      tx.keeps_rule("changing the wall leaves all that was learned alone", lessons_untouched)
+    proved require kept_lessons
 
-    tallies_kept = tallies.all_changes(before.tallies, (_, _, counts) => counts is not none)
-    tx.guard_rule("a climb's tallies are never erased", tallies_kept)
+    none_erased = tallies.all_changes(before.tallies, (_, _, counts) => counts is not none)
+    kept_tallies = tx.keeps_rule("a climb's tallies are never erased", none_erased)
+    proved require kept_tallies
 
     // Choosing a climb looks at the whole wall, so its size is limited.
     tx.guard_rule(
