@@ -122,8 +122,9 @@ test "over several walls, it finds each climber's abilities and her weakest styl
   expect ended.mean_error() <= 50 and ended.weaknesses_found() >= 38
 }
 
+// A coach that ignored fatigue would be out by nearly 80 points here.
 test "a climber who cuts her rests short isn't taken to have weak technique" {
-  ended = season(each(1..=3), longest_rest: 90s)
+  ended = season(each(1..=3), longest_rest: 30s)
   expect ended.mean_error() <= 50 and ended.weaknesses_found() >= 38
 }
 
