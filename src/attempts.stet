@@ -81,8 +81,11 @@ pub fn record(edit climber: Climber, attempt: Attempt, now: Moment) -> List<Chan
   // Every attempt counts toward her limits, and only the moves that she held warm her up.
   claim climber.last_attempt_at == now and climber.limits == old climber.limits
   claim climber.last_session.attempts == session_before.attempts + 1
-  claim climber.last_session.attempts_on(attempt.climb_id)
-    == session_before.attempts_on(attempt.climb_id) + 1
+  claim every id: Text {
+    climber.last_session.attempts_on(id)
+      == session_before.attempts_on(id) + if id == attempt.climb_id { 1 } else { 0 }
+  }
+
   claim climber.last_session.moves_held == session_before.moves_held + attempt.held.size
 
   var session = climber.session_at(now), chances = List<Chance>()
