@@ -18,3 +18,24 @@
 5. A fall that's put down to tiredness never lowers my abilities.
 6. However often I fall off a move, the setters' figures count me once.
 7. Nobody else can see or change my record, and only setters can change the wall.
+
+## Other rules
+- An attempt is recorded even if it goes against the advice or her limits, and any move that she
+  holds counts toward the warm-up, even on a hard climb that she chose herself.
+- An attempt is timed from when it's reported, so she should report each one as she comes off.
+- A removed climb takes reports for another hour, and then refuses them with 409.
+- A climb can't be edited. To change a rating, remove the climb and add it again.
+- Her starting level is given once, and is trusted until her results correct it. New limits apply
+  at once, even in the middle of a session.
+- A repeated `Idempotency-Key` gets the first reply, with the advice as it was then.
+  `GET /me/next` is always current.
+- If the server's clock goes back past her last attempt, she's taken to be cold and unrested.
+- Of two climbs that suit her equally, the older is offered.
+- A move's tally counts what happened the first time that each climber reached it, and allows for her
+  ability and fatigue at the time.
+- A move is flagged once it has stopped at least 3 climbers, and the excess over what was expected
+  is at least 15% of those who reached it and 3 standard deviations.
+- Setters see tallies but no names. A climber who deletes her account stays in them, and counts again
+  if she rejoins.
+- A head setter can't be demoted. If she deletes her account, start the server with a new
+  `ADMIN_NAME`.

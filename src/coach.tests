@@ -90,3 +90,8 @@ test "a climb that's removed or far beyond her isn't offered" {
   expect choice(fallen_climber(:slip), [project, one_move("far", :slab, 601)]) == "nothing suitable"
   expect choice(warm_climber(), []) == "nothing suitable"
 }
+
+test "of two climbs that suit her equally, the first is offered" {
+  wall = [one_move("older", :slab, 500), one_move("newer", :crimp, 500)]
+  expect choice(warm_climber(), wall) == "challenge older"
+}
