@@ -82,6 +82,7 @@ Moves of 100 or less are never hard, so that a beginner can warm up.
   her limits, or one with a move over 100 points above her. If she's rested and any other is on the
   wall that it's given, it offers one.
 - Each attempt counts once toward her limits, and only the moves that she held warm her up.
+  After half an hour off the wall, that count starts again from zero.
 - The moves above a fall have no effect on her record, and their tallies don't change.
 - An attempt can lower only her ability in the style that she fell on, and not if the fall is put
   down to tiredness.

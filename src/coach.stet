@@ -1,5 +1,6 @@
 // Chooses what a climber does next.
 import json { Json }
+import ./attempts { Attempt }
 import ./climbers { Climber }
 import ./climbs { Climb, Move }
 import ./falls { Fall }
@@ -60,6 +61,26 @@ spec fn is_safe_to_offer(climber: Climber, candidate: Candidate, now: Moment) ->
     move.difficulty <= ability + 100
       and (is_warm or move.difficulty <= ability - 150 or move.difficulty <= 100)
   }
+}
+
+// However warm she was before half an hour off the wall, fewer than 12 moves after it get her only
+// easy climbs. Nothing calls this: it's here to be proved.
+pub fn warm_up_starts_again(
+  edit climber: Climber,
+  attempt: Attempt,
+  returned_at: Moment,
+  wall: [Candidate],
+  now: Moment,
+) -> Bool {
+  claim result
+
+  if climber.last_attempt_at is some(left_at) and returned_at - left_at < 30m { return true }
+  if attempt.held.size >= 12 { return true }
+  _ = attempts.record(edit climber, attempt, returned_at)
+  :offer(offer) = advise(climber, wall, now) else return true
+  offer.candidate.climb.moves.all(move => {
+    move.difficulty <= max(climber.skills.of(move.style).ability - 150, 100)
+  })
 }
 
 const easy_margin = 150

@@ -88,6 +88,24 @@ test "a session goes from a warm-up through a retry and practice to her limit" {
   })
 }
 
+test "after half an hour off the wall, she needs all 12 moves again" {
+  with_server(() => {
+    (ann, head) = (new_climber("ann", 500), log_in("head"))
+    _ = set_climb(head, "Project", :crimp, [500])
+    ladder = set_climb(head, "Ladder", :slab, [100; 12])
+    _ = top(ann, ladder, 12)
+    expect next_after_rest(ann) == "climb challenge Project"
+
+    wait(30m)
+    expect ann.get("/me/session").int_at("warm_up_moves_left") == 12
+    expect gym.fall(ann, ladder, 12).int_at("session.warm_up_moves_left") == 1
+    expect next_after_rest(ann) == "retry second_chance Ladder"
+    step = set_climb(head, "Step", :slab, [100])
+    expect top(ann, step, 1).int_at("session.warm_up_moves_left") == 0
+    expect next_after_rest(ann) == "climb challenge Project"
+  })
+}
+
 test "a removed climb isn't offered again, even as a retry" {
   with_server(() => {
     (ann, head) = (new_climber("ann", 900), log_in("head"))

@@ -72,9 +72,13 @@ pub fn Session.try_move(edit self, margin: Int) -> Chance {
 // has been set back. Nobody then knows how long it's been, so she's taken to be tired and cold.
 pub fn Session.after_break(self, pause: Duration) -> Session {
   claim result.pump <= @pump
-  claim if result.is_warm() { @is_warm() and 0s <= pause < 30m }
+  claim result.moves_held == if 0s <= pause < 30m { @moves_held } else { 0 }
+
+  // A shorter break changes only her pump and her warm-up.
   claim if pause < 3h {
-    result.attempts == @attempts and identical(result.attempts_by_climb, @attempts_by_climb)
+    identical(result, Session { ..self, pump: result.pump, moves_held: result.moves_held })
+  } else {
+    identical(result, Session {})
   }
 
   if pause >= ending_break { return Session {} }
