@@ -7,6 +7,10 @@
 - **What is a hard climb, and when is a warm-up complete?** The spec doesn't say. Hard is measured
   against the climber's own abilities, and a warm-up is a number of moves held. The numbers are
   guesses that a coach should look over.
+- **Should fatigue excuse a fall that was unlikely even so?** Here it has to add 15 percentage points
+  to her risk, as well as double it. So a fall whose risk went from 1.5% to 4% is a slip, and can cost
+  a new climber over a grade in that style. If doubling were enough, the simulated climbers who cut
+  their rests short would be rated about 60 points from the truth, and not 36.
 - **Can one move have several styles?** Here it has one, the style that decides it, so that a fall
   points at one weakness.
 

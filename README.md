@@ -55,10 +55,19 @@ Fatigue is the number of points that she's down by.
 
 ## How it coaches
 
-A fall has one of three causes:
-- `tiredness`: fatigue at least doubled her risk. Her abilities aren't lowered.
-- `slip`: her first fall this session off a move that she usually holds. Her ability in its style is lowered.
-- `technique`: anything else, or a second fall off the same move after a rest. That lowers it too.
+A fall's cause comes from her risk of falling off that move, both fresh and as tired as she was. The
+first line that fits decides:
+
+| Cause | When |
+|-|-|
+| `technique` | She has already fallen off this move in this session, and began this attempt rested |
+| `tiredness` | Fatigue at least doubled her risk, **and** added at least 15 percentage points to it |
+| `slip` | It's her first fall off this move in this session, and fresh, her risk is 25% or less |
+| `technique` | Anything else |
+
+So a risk that goes from 10% to 25% is tiredness, and one that goes from 1.5% to 4% is a slip.
+Tiredness lowers no ability. The other two lower her ability in that move's style, and by more the
+likelier she was to hold it. She's rested when the fatigue that a rest takes away is 10 or less.
 
 Advice has an `action` and a `reason`. A retry or a climb also has the `climb` and her `top_percent`.
 
@@ -84,6 +93,7 @@ Moves of 100 or less are never hard, so that a beginner can warm up.
 - Each attempt counts once toward her limits, and only the moves that she held warm her up.
   After half an hour off the wall, that count starts again from zero.
 - The moves above a fall have no effect on her record, and their tallies don't change.
+- A fall's cause is the one in the table above, for the risks that the coach works out.
 - An attempt can lower only her ability in the style that she fell on, and not if the fall is put
   down to tiredness.
 - An attempt adds to a move's tally only if she has never reached that move before.
@@ -97,7 +107,7 @@ Moves of 100 or less are never hard, so that a beginner can warm up.
 ## What's only tested
 
 - That the routes give those functions the right rows and time, and save and send their results.
-- Which cause a fall is given, which of the safe climbs is chosen, and which moves are flagged.
+- The formulas for risk and fatigue, which of the safe climbs is chosen, and which moves are flagged.
 - That the estimates are any good. Simulated climbers end a season rated within 50 points of the
   truth on average, even if they cut their rests short. No real climber's data has been tried.
 - Who may appoint setters and read reports, and that saved attempts survive crashes and full disks.

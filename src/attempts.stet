@@ -3,7 +3,7 @@ import json { Json }
 import ./climbers { Climber }
 import ./climbs { Move, Moves, Style }
 import ./falls { Circumstances, Fall }
-import ./skills { Chance, hold_chance }
+import ./skills { Chance, Skills, hold_chance }
 
 pub type Outcome = fell | topped
 pub Outcome is Json
@@ -54,6 +54,17 @@ spec fn Attempt.touches(self, style: Style) -> Bool {
   @fell_on?.style == style or any move in @held { move.style == style }
 }
 
+// Her abilities once she has held these moves.
+spec fn after_holding(before: Skills, moves: [Move]) -> Skills {
+  last = moves.last() else return before
+  after_hold(after_holding(before, moves[..moves.size - 1]), last)
+}
+
+fn after_hold(take abilities: Skills, move: Move) -> Skills {
+  abilities.learn_from_hold(move)
+  abilities
+}
+
 // A fall from tiredness shows that she's more tired than was thought, by this much.
 const unseen_fatigue = 20
 
@@ -78,6 +89,32 @@ pub fn record(edit climber: Climber, attempt: Attempt, now: Moment) -> List<Chan
     }
   }
 
+  // The fall that's kept is this one, and its cause is worked out from what really happened.
+  claim match attempt.fell_on {
+    none => climber.last_session.last_fall is none
+    some(move) => climber.last_session.last_fall is some(fall)
+      and fall.climb_id == attempt.climb_id
+      and fall.move_number == attempt.reached()
+      and fall.move == move
+      and result.last() is some(tired_chance)
+      and fall.cause == falls.diagnose(Circumstances {
+        fresh_chance: hold_chance(after_holding(before, attempt.held).margin(move)),
+        tired_chance,
+        started_rested: session_before.pump <= 10,
+        fell_here_before: session_before.moves_fallen_on.has((attempt.climb_id, attempt.reached())),
+      })
+  }
+
+  claim every id: Text {
+    every number: Int {
+      climber.last_session.moves_fallen_on.has((id, number))
+        == (session_before.moves_fallen_on.has((id, number))
+          or (attempt.fell_on is not none
+            and id == attempt.climb_id
+            and number == attempt.reached()))
+    }
+  }
+
   // Every attempt counts toward her limits, and only the moves that she held warm her up.
   claim climber.last_attempt_at == now and climber.limits == old climber.limits
   claim climber.last_session.attempts == session_before.attempts + 1
@@ -90,7 +127,9 @@ pub fn record(edit climber: Climber, attempt: Attempt, now: Moment) -> List<Chan
 
   var session = climber.session_at(now), chances = List<Chance>()
   started_rested = session.is_rested()
-  for move in attempt.held {
+  for at, move in attempt.held {
+    invariant identical(climber.skills, after_holding(before, attempt.held[..at]))
+
     chances.push(session.try_move(climber.skills.margin(move)))
     climber.skills.learn_from_hold(move)
   }

@@ -1,6 +1,5 @@
 import ./climbs { Level }
 import ./sessions { Session }
-import ./skills { Skills }
 
 fn crimp(difficulty: Level) -> Move { Move { style: :crimp, difficulty } }
 
@@ -40,6 +39,13 @@ test "a long climb tires her on the way up, but that's no excuse twice" {
   expect fall_off(edit climber, moves, 21, 0s) == :tiredness
   expect fall_off(edit climber, moves, 21, 20m) == :technique
   expect climber.skills.of(:crimp).ability < 500
+}
+
+test "fatigue that doubles a tiny risk is no excuse, and the slip costs no more than a fresh one" {
+  var tired = Climber { skills: Skills(600) }, fresh = Climber { skills: Skills(600) }
+  expect fall_off(edit tired, List.filled(10, slab(500)) + [crimp(430)], 11, 0s) == :slip
+  expect fall_off(edit fresh, [crimp(430)], 1, 0s) == :slip
+  expect tired.skills.of(:crimp).ability == 485 and fresh.skills.of(:crimp).ability == 482
 }
 
 test "topping a climb leaves no fall to work on" {

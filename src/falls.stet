@@ -26,6 +26,17 @@ fn is_explained_by_fatigue(fall: Circumstances) -> Bool {
 }
 
 pub fn diagnose(fall: Circumstances) -> Cause {
+  // README.md's rule, in terms of her risk of falling. It shares no rule or limit with the code.
+  spec fresh_risk = 1_000 - fall.fresh_chance
+  spec tired_risk = 1_000 - fall.tired_chance
+
+  claim (result is :tiredness)
+    == (tired_risk >= 2 * fresh_risk
+      and tired_risk >= fresh_risk + 150
+      and not (fall.fell_here_before and fall.started_rested))
+  claim (result is :slip)
+    == (result is not :tiredness and fresh_risk <= 250 and not fall.fell_here_before)
+
   // Tiredness is no excuse if she wasn't tired, or would most likely have fallen anyway.
   claim if result is :tiredness {
     fall.tired_chance < fall.fresh_chance and fall.fresh_chance >= 500
@@ -36,4 +47,11 @@ pub fn diagnose(fall: Circumstances) -> Cause {
   if fall.fell_here_before and fall.started_rested { return :technique }
   if is_explained_by_fatigue(fall) { return :tiredness }
   if fall.fresh_chance >= usually_held and not fall.fell_here_before { :slip } else { :technique }
+}
+
+// Being more tired never takes her excuse away.
+pub proof fn more_fatigue_is_still_tiredness(fall: Circumstances, tired_chance: Chance) {
+  require tired_chance <= fall.tired_chance, diagnose(fall) is :tiredness
+
+  claim diagnose(Circumstances { ..fall, tired_chance }) is :tiredness
 }
