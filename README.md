@@ -99,7 +99,7 @@ Moves of 100 or less are never hard, so that a beginner can warm up.
 - An attempt adds to a move's tally only if she has never reached that move before.
 - The rest that she needs, as the coach works it out, is long enough to recover and too short to
   undo her warm-up.
-- No route erases a climb or its tallies, changes its moves or puts it back, and changing the wall
+- No route erases a climb, changes its moves, puts it back or lowers any of its tallies, and changing the wall
   changes no climber's record or tally. Only setters change the wall, and a climber's record is read
   and changed only for her. These trust the library's store and sign-in, and the rules on changes
   are also checked at every write.

@@ -74,8 +74,13 @@ pub State is saved_state.Stored {
       tx.keeps_rule("changing the wall leaves all that was learned alone", lessons_untouched)
     proved require kept_lessons
 
-    none_erased = tallies.all_changes(before.tallies, (_, _, counts) => counts is not none)
-    kept_tallies = tx.keeps_rule("a climb's tallies are never erased", none_erased)
+    only_grow = tallies.all_changes(before.tallies, (_, old_counts, new_counts) => {
+      now = new_counts else return false
+      was = old_counts else return true
+      now.size == was.size and every at in 0..was.size { now[at].includes(was[at]) }
+    })
+
+    kept_tallies = tx.keeps_rule("a climb's tallies are never erased or lowered", only_grow)
     proved require kept_tallies
 
     // Choosing a climb looks at the whole wall, so its size is limited.

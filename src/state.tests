@@ -11,6 +11,10 @@ fn removed_ladder() -> Climb { Climb { ..ladder(), removed_at: Moment.epoch() } 
 
 fn record_of(owner: Str) -> Private<Climber> { Private(owner, Climber { skills: Skills(400) }) }
 
+fn one_stop() -> Tally {
+  Tally { climbers: 1, stopped: 1, expected_stops: 100, variance: 90_000 }
+}
+
 // Returns the rule that this edit breaks, starting from a State that has one climb on the wall,
 // one that's been removed and has tallies, and Ann's record.
 fn broken_rule(user_id: Str, role: Int, make_edit: fn(edit State)) -> Text? {
@@ -18,7 +22,7 @@ fn broken_rule(user_id: Str, role: Int, make_edit: fn(edit State)) -> Text? {
   before.climbs.insert("ladder", ladder())
   before.climbs.insert("gone", removed_ladder())
   before.climbers.insert("ann", record_of("ann"))
-  before.tallies.insert("gone", [Tally { climbers: 1 }])
+  before.tallies.insert("gone", [one_stop()])
   var after = copy before, tx = saved_state.fake_tx(user_id, Moment.epoch(), role)
   make_edit(edit after)
   saved_state.run_rules(before, after, edit tx)
@@ -90,7 +94,18 @@ test "removing a climb leaves all that was learned alone" {
   expect broken == "changing the wall leaves all that was learned alone"
 }
 
-test "a climb's tallies are never erased" {
-  expect broken_rule("head", 2, state => state.tallies.remove("gone"))
-    == "a climb's tallies are never erased"
+test "a climb's tallies are never erased or lowered" {
+  rule = "a climb's tallies are never erased or lowered"
+  expect broken_rule("head", 2, state => state.tallies.remove("gone")) == rule
+  expect broken_rule("head", 2, state => state.tallies.put("gone", [])) == rule
+
+  lowered = each(
+    Tally {},
+    Tally { ..one_stop(), climbers: 0 },
+    Tally { ..one_stop(), stopped: 0 },
+    Tally { ..one_stop(), expected_stops: 99 },
+    Tally { ..one_stop(), variance: 89_999 },
+  )
+
+  expect broken_rule("head", 2, state => state.tallies.put("gone", [lowered])) == rule
 }

@@ -13,6 +13,15 @@ pub data Tally {
   variance: Size = 0,        // of the number stopped, in millionths
 }
 
+// Whether nothing that was counted in `earlier` has been taken away.
+pub fn Tally.includes(self, earlier: Tally) -> Bool {
+  Tally { climbers, stopped, expected_stops, variance } = earlier  // so that a new field is listed
+  @climbers >= climbers
+    and @stopped >= stopped
+    and @expected_stops >= expected_stops
+    and @variance >= variance
+}
+
 // `tallies` has one for each of the climb's moves, and `chances` is what `attempts.record`
 // returned.
 pub fn count_attempt(
@@ -24,6 +33,7 @@ pub fn count_attempt(
   require chances.size == attempt.reached(), chances.size <= tallies.size
 
   claim tallies.size == (old tallies).size
+  claim every at in 0..tallies.size { tallies[at].includes((old tallies)[at]) }
   claim progress.furthest_move == max(old progress.furthest_move, attempt.reached())
   claim every at in 0..tallies.size {
     if old progress.furthest_move <= at < attempt.reached() {
