@@ -96,7 +96,8 @@ Moves of 100 or less are never hard, so that a beginner can warm up.
 - A fall's cause is the one in the table above, for the risks that the coach works out.
 - An attempt can lower only her ability in the style that she fell on, and not if the fall is put
   down to tiredness.
-- An attempt adds to a move's tally only if she has never reached that move before.
+- Whichever route saves it, a move's tally gains a climber just when her saved progress first covers
+  that move, and her progress never goes back.
 - The rest that she needs, as the coach works it out, is long enough to recover and too short to
   undo her warm-up.
 - No route erases a climb, changes its moves, puts it back or lowers any of its tallies, and changing the wall
@@ -112,4 +113,5 @@ Moves of 100 or less are never hard, so that a beginner can warm up.
   truth on average, even if they cut their rests short. No real climber's data has been tried.
 - Who may appoint setters and read reports, and that saved attempts survive crashes and full disks.
 
-The size of the wall is checked at run time.
+The size of the wall is checked at run time, and so is that a climber's record and progress are erased
+only with her account.

@@ -8,7 +8,7 @@
 // - Someone who isn't a setter changes the wall. `State.rules` refuses that, whichever route tries.
 // - A climb is erased, rewritten or put back, or takes what it taught with it. `State.rules`
 //   refuses that too.
-// - A climber counts twice on one move. `tallies.count_attempt` claims that she doesn't.
+// - A climber counts twice on one move. `State.rules` ties each count to her saved progress.
 // - Someone reads or changes another climber's record. The claim below and `State.rules` stop that.
 
 import cores

@@ -2,7 +2,7 @@
 import tasks
 import server/access_test { Customer }
 import server/request_search
-import server/scenarios { Reply, TestClient, anonymous, day, wait }
+import server/scenarios { Reply, TestClient, anonymous, day, stored_rows, wait }
 import server/two_worlds
 import ./gym { fall, log_in, new_climber, set_climb, sign_up, top, with_server }
 
@@ -48,6 +48,18 @@ test "an old session needs the password to delete the account" {
     wait(day)
     expect ann.delete("/me").status() == 403
     expect ann.call("DELETE", "/me", `{"password":"ann password"}`).status() == 204
+  })
+}
+
+test "a climber who deletes her account takes her record and progress with her" {
+  with_server(() => {
+    (ann, bo) = (new_climber("ann", 400), new_climber("bo", 400))
+    id = set_climb(log_in("head"), "Arete", :pinch, [500])
+    for climber in [ann, bo] { _ = fall(climber, id, 1) }
+    expect ann.delete("/me").status() == 204
+    wait(1m)
+    expect stored_rows("climbers").size == 1 and stored_rows("progress").size == 1
+    expect bo.get("/me/session").int_at("attempts") == 1
   })
 }
 

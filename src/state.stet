@@ -2,7 +2,7 @@
 import server/private_rows { Private }
 import server/saved_state { Tx }
 import server/store
-import ./access
+import ./access { Viewer }
 import ./climbers { Climber, Progress }
 import ./climbs { Climb }
 import ./tallies { Tally }
@@ -39,6 +39,24 @@ pub fn State.remove_member(edit self, edit tx: Tx, _member_id: Str) {
   _ = @progress.remove_range(:under(tx.user_id))
 }
 
+// Whether her saved progress on a climb hasn't gone back, and its tallies have gained her on just
+// the moves that it newly covers.
+fn counts_once(before: State, after: State, viewer: Viewer, climb_id: Str) -> Bool {
+  from = access.progress(before, viewer, climb_id).furthest_move
+  to = access.progress(after, viewer, climb_id).furthest_move
+  (old_counts, new_counts) =
+    (before.tallies.get(climb_id) else [], after.tallies.get(climb_id) else [])
+  from <= to and (from == to or to <= new_counts.size) and every at in 0..new_counts.size {
+    (was, now) = (old_counts.get(at) else Tally {}, new_counts[at])
+    if from <= at < to {
+      now.climbers - was.climbers == 1
+        and now.stopped - was.stopped <= if at == to - 1 { 1 } else { 0 }
+    } else {
+      now == was
+    }
+  }
+}
+
 pub State is saved_state.Stored {
   keeps_members = true
 
@@ -52,6 +70,7 @@ pub State is saved_state.Stored {
       and progress.all_new_values(before.progress, row => row.owner, id => id == tx.user_id)
     kept_own_record = tx.keeps_rule("a climber can change only her own record", own_record)
     proved require kept_own_record
+    if not own_record { return }  // Some of the rules below read those rows as hers.
 
     by_setter = climbs.all_changes(before.climbs, (_, _, _) => tx.role >= access.setter_role)
     kept_by_setter = tx.keeps_rule("only a setter can change the wall", by_setter)
@@ -82,6 +101,27 @@ pub State is saved_state.Stored {
 
     kept_tallies = tx.keeps_rule("a climb's tallies are never erased or lowered", only_grow)
     proved require kept_tallies
+
+    viewer = access.writer_for(tx)
+    counted_once = tallies.all_changes(
+      before.tallies,
+      (id, _, _) => counts_once(before, after, viewer, id),
+    )
+      and progress.all_changes(before.progress, ((_, id), _, row) => {
+        row is none or counts_once(before, after, viewer, id)
+      })
+
+    kept_counted_once =
+      tx.keeps_rule("a climber counts once on each move that she reaches", counted_once)
+    proved require kept_counted_once
+
+    // Otherwise she could start afresh, and count again.
+    has_left = tx.members.get(tx.user_id) is none
+    tx.guard_rule(
+      "a climber's record is erased only with her account",
+      climbers.all_changes(before.climbers, (_, _, row) => row is not none or has_left)
+        and progress.all_changes(before.progress, (_, _, row) => row is not none or has_left),
+    )
 
     // Choosing a climb looks at the whole wall, so its size is limited.
     tx.guard_rule(

@@ -1,5 +1,6 @@
 // These tests break each rule in `State.rules` on purpose. The routes never do, so nothing else
 // would notice if a rule were weakened or removed.
+import server/members
 import ./climbs { Move }
 import ./skills { Skills }
 
@@ -16,13 +17,14 @@ fn one_stop() -> Tally {
 }
 
 // Returns the rule that this edit breaks, starting from a State that has one climb on the wall,
-// one that's been removed and has tallies, and Ann's record.
+// one that's been removed, and Ann's record. She was stopped by the removed climb's first move.
 fn broken_rule(user_id: Str, role: Int, make_edit: fn(edit State)) -> Text? {
   var before = State {}
   before.climbs.insert("ladder", ladder())
   before.climbs.insert("gone", removed_ladder())
   before.climbers.insert("ann", record_of("ann"))
   before.tallies.insert("gone", [one_stop()])
+  before.progress.insert(("ann", "gone"), Private("ann", Progress { furthest_move: 1 }))
   var after = copy before, tx = saved_state.fake_tx(user_id, Moment.epoch(), role)
   make_edit(edit after)
   saved_state.run_rules(before, after, edit tx)
@@ -108,4 +110,52 @@ test "a climb's tallies are never erased or lowered" {
   )
 
   expect broken_rule("head", 2, state => state.tallies.put("gone", [lowered])) == rule
+}
+
+// Bo's change, which saves how far he has got on the ladder and its tallies, or leaves either out.
+fn broken_by_bo(furthest_move: Size?, counts: List<Tally>?) -> Text? {
+  broken_rule("bo", 0, state => {
+    if furthest_move is some(reached) {
+      state.progress.put(("bo", "ladder"), Private("bo", Progress { furthest_move: reached }))
+    }
+
+    if counts is some(saved) { state.tallies.put("ladder", saved) }
+  })
+}
+
+const counted_once = "a climber counts once on each move that she reaches"
+
+test "the tallies gain a climber on just the moves that her saved progress newly covers" {
+  (held, stop) = (Tally { ..one_stop(), stopped: 0 }, one_stop())
+  expect broken_by_bo(2, [held, stop, Tally {}]) is none
+  expect broken_by_bo(none, [stop]) == counted_once
+  expect broken_by_bo(1, none) == counted_once
+  expect broken_by_bo(2, [held, Tally {}]) == counted_once
+  expect broken_by_bo(1, [Tally { ..stop, climbers: 2 }]) == counted_once
+  expect broken_by_bo(1, [Tally { ..stop, stopped: 2 }]) == counted_once
+  expect broken_by_bo(2, [stop, stop]) == counted_once
+  expect broken_by_bo(1, [stop, Tally { expected_stops: 1 }]) == counted_once
+}
+
+test "a climber can't count again on a move, or take back her progress" {
+  twice = Tally { ..one_stop(), climbers: 2, stopped: 2 }
+  expect broken_rule("ann", 0, state => state.tallies.put("gone", [twice])) == counted_once
+  expect broken_rule("ann", 0, state => {
+    state.progress.put(("ann", "gone"), Private("ann", Progress {}))
+  }) == counted_once
+}
+
+test "a climber's record is erased only with her account" {
+  var joining = saved_state.fake_tx("", Moment.epoch()), before = State {}
+  id = members.add_account(edit joining, "ann", members.no_password(), database).id
+  before.climbers.insert(id, record_of(id))
+  add_progress(edit before, id, id)
+
+  var after = copy before, tx = saved_state.fake_tx(id, Moment.epoch())
+  is_member = each(true, false)
+  if is_member { tx.members = joining.members }
+  if each(true, false) { after.climbers.remove(id) } else { after.progress.remove((id, "ladder")) }
+  saved_state.run_rules(before, after, edit tx)
+  expect tx.broken_rule.map(broken => "{broken.text()}")
+    == if is_member { some("a climber's record is erased only with her account") } else { none }
 }
