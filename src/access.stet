@@ -40,6 +40,12 @@ pub fn writer_for(tx: Tx) -> Viewer {
 
 pub fn Viewer.id(self) -> Str { @reader.owner }
 
+// What's stored for this viewer, for claims.
+pub spec fn stored_climber(state: State, viewer: Viewer) -> Climber? {
+  stored = try state.climbers.row(viewer.id())
+  stored.read(viewer.reader)
+}
+
 // The viewer's own record. Not even a setter can read anyone else's.
 pub fn climber(state: State, viewer: Viewer) -> Climber {
   stored = state.climbers.get(viewer.id())

@@ -1,16 +1,50 @@
-// The coach's advice, as a client is sent it.
+// The coach's advice from the stored data, as a client is sent it. Only this module can make an
+// `OfferResponse`, so every route that offers a climb has to call `for_viewer`.
 import json { Json }
+import ./access { Viewer }
 import ./climbs { Move }
-import ./coach { Advice, Offer, Purpose, Rest }
+import ./coach { Advice, Candidate, Offer, Purpose, Rest }
+import ./state { State }
 
 pub type AdviceResponse = rest(RestResponse) | retry(OfferResponse) | climb(OfferResponse)
 pub AdviceResponse is Json { tag = :member("action") }
 
 pub data RestResponse { reason: Text, seconds: Int? = none }
-pub data OfferResponse { reason: Purpose, climb: OfferedClimb, top_percent: Int }
-pub data OfferedClimb { id: Text, name: Text, moves: List<Move> }
+pub type OfferResponse { reason: Purpose, climb: OfferedClimb, top_percent: Int }
+pub OfferResponse is Json
 
-pub fn describe(advice: Advice) -> AdviceResponse {
+data OfferedClimb { id: Text, name: Text, moves: List<Move> }
+
+pub fn for_viewer(state: State, viewer: Viewer, now: Moment) -> AdviceResponse {
+  claim fails == (access.stored_climber(state, viewer) is none)
+  claim if succeeds { is_sound(result, state, viewer, now) }
+
+  climber = access.climber(state, viewer)
+  wall = state.climbs.all_with_key(it => it.is_on_wall, true).to_list().map(((id, climb)) => {
+    Candidate { id, climb, is_topped: access.progress(state, viewer, id).is_topped }
+  })
+
+  describe(coach.advise(climber, wall, now))
+}
+
+// An offer shows a stored climb that's safe by her stored record. She's told to rest only if she
+// needs to, or no stored climb is safe.
+pub spec fn is_sound(advice: AdviceResponse, state: State, viewer: Viewer, now: Moment) -> Bool {
+  climber = access.stored_climber(state, viewer) else return false
+  is_rested = climber.session_at(now).is_rested()
+  match advice {
+    :retry(offer) | :climb(offer) => is_rested
+      and state.climbs.row(offer.climb.id) is some(climb)
+      and offer.climb.name == climb.name
+      and offer.climb.moves == climb.moves
+      and coach.is_safe_to_offer(climber, offer.climb.id, climb, now)
+    :rest(_) => not is_rested or every id: Text {
+      if state.climbs.row(id) is some(climb) { not coach.is_safe_to_offer(climber, id, climb, now) }
+    }
+  }
+}
+
+fn describe(advice: Advice) -> AdviceResponse {
   claim match advice {
     :rest(_) => result is :rest(_)
     :offer(offer) => result is :retry(sent) | :climb(sent) and sent.climb.id == offer.candidate.id

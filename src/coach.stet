@@ -28,13 +28,15 @@ pub type Advice = rest(Rest) | offer(Offer)
 
 pub fn advise(climber: Climber, wall: [Candidate], now: Moment) -> Advice {
   claim if result is :offer(offer) {
-    wall.has(offer.candidate) and is_safe_to_offer(climber, offer.candidate, now)
+    wall.has(offer.candidate)
+      and is_safe_to_offer(climber, offer.candidate.id, offer.candidate.climb, now)
   }
 
   // She's told to rest exactly when she needs to, or nothing is safe.
   claim (result is :offer(_))
-    == (climber.session_at(now).is_rested()
-      and any candidate in wall { is_safe_to_offer(climber, candidate, now) })
+    == (climber.session_at(now).is_rested() and any candidate in wall {
+      is_safe_to_offer(climber, candidate.id, candidate.climb, now)
+    })
 
   session = climber.session_at(now)
   if session.attempts >= climber.limits.per_session { return :rest(:limit_reached) }
@@ -48,15 +50,15 @@ pub fn advise(climber: Climber, wall: [Candidate], now: Moment) -> Advice {
 }
 
 // The promises in README.md, in terms of what's stored. It shares no rule or limit with the code.
-spec fn is_safe_to_offer(climber: Climber, candidate: Candidate, now: Moment) -> Bool {
+pub spec fn is_safe_to_offer(climber: Climber, id: Text, climb: Climb, now: Moment) -> Bool {
   last = climber.last_session
   is_warm = climber.last_attempt_at is some(at) and 0s <= now - at < 30m and last.moves_held >= 12
   is_same_session = climber.last_attempt_at is some(at) and now - at < 3h
   has_attempts_left = not is_same_session
     or (last.attempts < climber.limits.per_session
-      and (last.attempts_by_climb.get(candidate.id) else 0) < climber.limits.per_climb)
+      and (last.attempts_by_climb.get(id) else 0) < climber.limits.per_climb)
 
-  candidate.climb.removed_at is none and has_attempts_left and every move in candidate.climb.moves {
+  climb.removed_at is none and has_attempts_left and every move in climb.moves {
     ability = climber.skills.of(move.style).ability
     move.difficulty <= ability + 100
       and (is_warm or move.difficulty <= ability - 150 or move.difficulty <= 100)

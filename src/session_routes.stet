@@ -7,7 +7,6 @@ import ./access { Viewer }
 import ./advice_response { AdviceResponse }
 import ./attempts { Attempt, Outcome }
 import ./climbs { Style }
-import ./coach { Candidate }
 import ./falls { Cause, Fall }
 import ./sessions { Session }
 import ./state { database, State }
@@ -36,20 +35,10 @@ fn show_session(caller: SignedIn<Text>, request: Request) -> SessionResponse {
   })
 }
 
-fn advise(state: State, viewer: Viewer, now: Moment) -> AdviceResponse {
-  var wall = List<Candidate>()
-  for row in state.climbs.all_with_key(it => it.is_on_wall, true) {
-    is_topped = access.progress(state, viewer, row.key()).is_topped
-    wall.push(Candidate { id: row.key(), climb: row.value(), is_topped })
-  }
-
-  advice_response.describe(coach.advise(access.climber(state, viewer), wall, now))
-}
-
 // Advice is worked out on each request and never stored, so it can't outlast a climb's removal.
 fn show_advice(caller: SignedIn<Text>, request: Request) -> AdviceResponse {
   now = Clock.now()
-  database.read(request, state => advise(state, access.viewer_for(caller), now))
+  database.read(request, state => advice_response.for_viewer(state, access.viewer_for(caller), now))
 }
 
 data Report is Json { reached: Int, outcome: Outcome }
@@ -86,7 +75,7 @@ fn report_attempt(caller: SignedIn<Text>, request: Request, id: Str, report: Rep
 
     session = climber.last_session
     fall = session.last_fall.map(last => describe_fall(last))
-    next = advise(state, viewer, tx.now)
+    next = advice_response.for_viewer(state, viewer, tx.now)
     Created(ReportResponse { fall, session: describe_session(session), next }).respond()
   })
 }
