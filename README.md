@@ -87,9 +87,10 @@ Moves of 100 or less are never hard, so that a beginner can warm up.
 
 ## What's proved
 
-- The coach never chooses a removed climb, a hard climb before the warm-up, a climb past either of
-  her limits, or one with a move over 100 points above her. If she's rested and any other is on the
-  wall that it's given, it offers one.
+- Neither `GET /me/next` nor the reply to a report offers a removed climb, a hard climb before the
+  warm-up, a climb past either of her limits, or one with a move over 100 points above her, going by
+  what's stored. If she's rested and any other is on the wall, they offer one.
+- A report that could be true is accepted, and her record and progress are saved with it.
 - Each attempt counts once toward her limits, and only the moves that she held warm her up.
   After half an hour off the wall, that count starts again from zero.
 - The moves above a fall have no effect on her record, and their tallies don't change.
@@ -107,7 +108,7 @@ Moves of 100 or less are never hard, so that a beginner can warm up.
 
 ## What's only tested
 
-- That the routes give those functions the right rows and time, and save and send their results.
+- That `GET /me/next` uses the current time, and how a reply is written as JSON.
 - The formulas for risk and fatigue, which of the safe climbs is chosen, and which moves are flagged.
 - That the estimates are any good. Simulated climbers end a season rated within 50 points of the
   truth on average, even if they cut their rests short. No real climber's data has been tried.

@@ -46,6 +46,11 @@ pub spec fn stored_climber(state: State, viewer: Viewer) -> Climber? {
   stored.read(viewer.reader)
 }
 
+pub spec fn stored_progress(state: State, viewer: Viewer, climb_id: Text) -> Progress {
+  stored = state.progress.row((viewer.id(), climb_id)) else return Progress {}
+  stored.read(viewer.reader) else Progress {}
+}
+
 // The viewer's own record. Not even a setter can read anyone else's.
 pub fn climber(state: State, viewer: Viewer) -> Climber {
   stored = state.climbers.get(viewer.id())
