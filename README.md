@@ -95,6 +95,8 @@ Moves of 100 or less are never hard, so that a beginner can warm up.
   After half an hour off the wall, that count starts again from zero.
 - The moves above a fall have no effect on her record, and their tallies don't change.
 - A fall's cause is the one in the table above, for the risks that the coach works out.
+- No route changes her abilities or her session except by counting one more attempt, so setting new
+  limits gives her no attempts back.
 - An attempt can lower only her ability in the style that she fell on, and not if the fall is put
   down to tiredness.
 - Whichever route saves it, a move's tally gains a climber just when her saved progress first covers

@@ -40,6 +40,11 @@ pub fn writer_for(tx: Tx) -> Viewer {
 
 pub fn Viewer.id(self) -> Str { @reader.owner }
 
+// Returns none if there's no row, or if it's someone else's.
+pub fn own_record(row: Private<Climber>?, viewer: Viewer) -> read Climber? {
+  if row is some(stored) { stored.read(viewer.reader) } else { none }
+}
+
 // What's stored for this viewer, for claims.
 pub spec fn stored_climber(state: State, viewer: Viewer) -> Climber? {
   stored = try state.climbers.row(viewer.id())

@@ -1,5 +1,6 @@
 // All that the coach knows about one climber.
 import json { Json }
+import ./climbs { Style }
 import ./sessions { Session }
 import ./skills { Skills }
 
@@ -31,6 +32,27 @@ pub fn Climber.session_at(self, now: Moment) -> Session {
 
   last_attempt_at = @last_attempt_at else return Session {}
   @last_session.after_break(now - last_attempt_at)
+}
+
+// Whether this record may be saved over `earlier` at the time `now`. The promises about her
+// warm-up, limits and abilities rest on what's saved, so nothing but an attempt may change that.
+pub fn Climber.can_follow(self, earlier: Climber?, now: Moment) -> Bool {
+  was = earlier else return @last_attempt_at is none
+  if (@skills, @last_attempt_at, @last_session)
+      == (was.skills, was.last_attempt_at, was.last_session) {
+    return true
+  }
+
+  (before, after) = (was.session_at(now), @last_session)
+  @last_attempt_at == now
+    and after.attempts - before.attempts == 1
+    and before.attempts_by_climb.all((id, count) => after.attempts_on(id) >= count)
+    and Style.all.all(style => {
+      @skills.of(style).ability >= was.skills.of(style).ability
+        or (after.last_fall is some(fall)
+          and fall.move.style == style
+          and fall.cause is not :tiredness)
+    })
 }
 
 // How far she has ever got on one climb.

@@ -5,6 +5,8 @@
 // - A climb is offered that's been removed, is hard for a cold climber or is past her limits.
 //   Only `advice_response.for_viewer` can make an offer, and it claims that none is.
 // - A fall from tiredness lowers an ability. `attempts.record` claims that it doesn't.
+// - Her abilities, warm-up or count of attempts change without an attempt. `State.rules` refuses
+//   that.
 // - Someone who isn't a setter changes the wall. `State.rules` refuses that, whichever route tries.
 // - A climb is erased, rewritten or put back, or takes what it taught with it. `State.rules`
 //   refuses that too.

@@ -103,6 +103,15 @@ pub State is saved_state.Stored {
     proved require kept_tallies
 
     viewer = access.writer_for(tx)
+    by_attempt = climbers.all_changes(before.climbers, (_, old_row, new_row) => {
+      changed = access.own_record(new_row, viewer) else return true
+      changed.can_follow(access.own_record(old_row, viewer), tx.now)
+    })
+
+    kept_by_attempt =
+      tx.keeps_rule("only an attempt changes her abilities or her session", by_attempt)
+    proved require kept_by_attempt
+
     counted_once = tallies.all_changes(
       before.tallies,
       (id, _, _) => counts_once(before, after, viewer, id),

@@ -1,6 +1,7 @@
 // These tests break each rule in `State.rules` on purpose. The routes never do, so nothing else
 // would notice if a rule were weakened or removed.
 import server/members
+import ./climbers { Limits }
 import ./climbs { Move }
 import ./skills { Skills }
 
@@ -158,4 +159,16 @@ test "a climber's record is erased only with her account" {
   saved_state.run_rules(before, after, edit tx)
   expect tx.broken_rule.map(broken => "{broken.text()}")
     == if is_member { some("a climber's record is erased only with her account") } else { none }
+}
+
+// Returns the rule that Ann breaks by saving this record.
+fn broken_by_saving(climber: Climber) -> Text? {
+  broken_rule("ann", 0, state => state.climbers.put("ann", Private("ann", climber)))
+}
+
+test "only an attempt changes her abilities or her session" {
+  limits = Limits { per_session: 1, per_climb: 1 }
+  expect broken_by_saving(Climber { skills: Skills(400), limits }) is none
+  expect broken_by_saving(Climber { skills: Skills(900) })
+    == "only an attempt changes her abilities or her session"
 }

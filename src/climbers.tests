@@ -1,0 +1,53 @@
+import ./attempts { Attempt }
+import ./climbs { Move }
+import ./falls { Fall }
+
+const start = Moment.epoch()
+const later = start + 10m
+
+fn after_slip(take climber: Climber, climb_id: Str, now: Moment) -> Climber {
+  moves = [Move { style: :crimp, difficulty: 100 }]
+  _ = attempts.record(
+    edit climber,
+    Attempt.of(climb_id, moves, 1, :fell) else panic("no such move"),
+    now,
+  )
+  climber
+}
+
+test "a record starts with no attempts" {
+  new = Climber { skills: Skills(500) }
+  expect new.can_follow(none, start)
+  expect not after_slip(new, "arete", start).can_follow(none, start)
+}
+
+test "without an attempt, only her limits can change" {
+  was = after_slip(Climber { skills: Skills(500) }, "arete", start)
+  expect Climber { ..was, limits: Limits { per_session: 1, per_climb: 1 } }.can_follow(was, later)
+  changed = each(
+    Climber { ..was, skills: Skills(500) },
+    Climber { ..was, last_attempt_at: later },
+    Climber { ..was, last_session: Session {} },
+    Climber { ..was, last_session: Session { ..was.last_session, moves_held: 12 } },
+  )
+
+  expect not changed.can_follow(was, later)
+}
+
+test "an attempt is timed and counted, and lowers an ability only by a fall that isn't tiredness" {
+  was = after_slip(Climber { skills: Skills(500) }, "arete", start)
+  next = after_slip(was, "roof", later)
+  expect next.can_follow(was, later) and not next.can_follow(was, later + 1s)
+
+  session = next.last_session
+  fall = session.last_fall else panic("she fell")
+  last_session = each(
+    Session { ..session, attempts: 1 },
+    Session { ..session, attempts_by_climb: Map.of_pairs([("roof", 1)]) },
+    Session { ..session, last_fall: none },
+    Session { ..session, last_fall: Fall { ..fall, cause: :tiredness } },
+    Session { ..session, last_fall: Fall { ..fall, move: Move { ..fall.move, style: :slab } } },
+  )
+
+  expect not Climber { ..next, last_session }.can_follow(was, later)
+}
