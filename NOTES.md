@@ -1,6 +1,12 @@
 # Notes
 
 ## Open questions
+- **How much may the setters' report tell about one climber?** Rule 7 and the report pull against each
+  other. The report leaves out how many stops were expected, since that gives her ability away. Two
+  things remain. A setter who watches the counts can see that someone has just reached a move or
+  fallen off it. And once a move has stopped three climbers, its flag depends on their abilities, so a
+  setter who makes up accounts could use it to narrow down a real climber's. Ending those would take a
+  report that's delayed, and accounts that the gym vouches for.
 - **What does the limit on attempts count?** The spec could mean a session or one climb, and all
   attempts or only hard ones. A climber has both limits, every attempt counts, and past a limit
   not even an easy climb is offered. That keeps the spec's promise under each reading.
@@ -39,7 +45,7 @@
   ability and fatigue at the time.
 - A move is flagged once it has stopped at least 3 climbers, and the excess over what was expected
   is at least 15% of those who reached it and 3 standard deviations.
-- Setters see tallies but no names. A climber who deletes her account stays in them, and counts again
+- Setters see counts and flags, but no names or abilities. A climber who deletes her account stays in them, and counts again
   if she rejoins.
 - A head setter can't be demoted. If she deletes her account, start the server with a new
   `ADMIN_NAME`.

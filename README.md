@@ -42,7 +42,7 @@ The two `ADMIN_` settings create the head setter. Then, in another shell:
 | `POST /climbs` | Setter | Adds a climb with a `name` and 1 to 40 `moves`. The wall holds 1,000 |
 | `DELETE /climbs/:id` | Setter | Takes a climb off the wall |
 | `GET /reports` | Setter | The moves that are harder than they're rated, by climb |
-| `GET /reports/:id` | Setter | For each move of a climb, how many `climbers` reached it, how many it `stopped`, and the `expected_stops` |
+| `GET /reports/:id` | Setter | For each move of a climb, how many `climbers` reached it, how many it `stopped`, and whether it's `harder_than_rated` |
 | `PUT /setters/:id`, `DELETE /setters/:id` | Head setter | Appoints or dismisses a member as a setter |
 
 The two lists take `removed=true` for past climbs, a `limit`, and `from`, which is the previous

@@ -43,7 +43,7 @@ pub fn top(climber: TestClient, climb_id: Str, reached: Int) -> Reply {
   report(climber, climb_id, reached, "topped")
 }
 
-fn report(climber: TestClient, climb_id: Str, reached: Int, outcome: Str) -> Reply {
+pub fn report(climber: TestClient, climb_id: Str, reached: Int, outcome: Str) -> Reply {
   body = json.object().put("reached", reached).put("outcome", outcome).finish()
   climber.post("/climbs/{climb_id}/attempts", body)
 }

@@ -4,6 +4,7 @@ import server/access_test { Customer }
 import server/request_search
 import server/scenarios { Reply, TestClient, anonymous, day, stored_rows, wait }
 import server/two_worlds
+import ./attempts { Outcome }
 import ./gym { fall, log_in, new_climber, set_climb, sign_up, top, with_server }
 
 with scenarios
@@ -39,6 +40,24 @@ test "no other climber can tell that Ann has been climbing" {
     (ann, bo) = (new_climber("ann", 400), new_climber("bo", 400))
     id = set_climb(log_in("head"), "Ladder", :crimp, [100, 100])
     _ = worlds.secretly(owner: ann, outsiders: [bo, anonymous()], () => fall(ann, id, 2))
+  })
+}
+
+// Setters are meant to see that someone reached a move, so Ann does the same in both worlds.
+test "not even a setter can tell how strong Ann is" {
+  set_time_limit(2m)
+  attempt = each(Outcome.topped, :fell)
+  two_worlds.run(with_server, worlds => {
+    (ann, bo, head) = (sign_up("ann"), new_climber("bo", 400), log_in("head"))
+    id = set_climb(head, "Pinch", :pinch, [600])
+    _ = worlds.secretly_either(
+      owner: ann,
+      outsiders: [head, bo, anonymous()],
+      () => ann.post("/me/profile", `{"level":637}`),
+      () => ann.post("/me/profile", `{"level":480}`),
+    )
+
+    expect gym.report(ann, id, 1, attempt.name).status() == 201
   })
 }
 

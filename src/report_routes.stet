@@ -5,7 +5,6 @@ import server/http { Request }
 import server/verbs { Verbs }
 import ./access { Setter }
 import ./climbs { Climb, Style }
-import ./skills { certain }
 import ./state { database, State }
 import ./wall_routes { ClimbsWanted }
 
@@ -20,7 +19,6 @@ data MoveReport {
   difficulty: Int,
   climbers: Int,
   stopped: Int,
-  expected_stops: F64,
   harder_than_rated: Bool,
 }
 
@@ -35,7 +33,6 @@ fn report_on(stored: State, id: Str, climb: Climb) -> ClimbReport {
       difficulty: climb.moves[at].difficulty,
       climbers: tally.climbers,
       stopped: tally.stopped,
-      expected_stops: F64(tally.expected_stops) / F64(certain),
       harder_than_rated: tally.is_harder_than_rated(),
     })
   }

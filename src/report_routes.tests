@@ -21,7 +21,7 @@ test "setters see the move that stops climbers who should hold it, even once it'
     expect flagged.int_at("climbs.size") == 1 and flagged.text_at("climbs.0.id") == sandbag
     expect flagged.json_at("climbs.0.moves")
       == `[{"move":2,"style":"crimp","difficulty":300,"climbers":3,"stopped":3,`
-        + `"expected_stops":0.006,"harder_than_rated":true}]`
+        + `"harder_than_rated":true}]`
 
     whole = head.get("/reports/{sandbag}")
     expect [0, 1, 2].map(at => whole.int_at("moves.{at}.climbers")) == [3, 3, 0]

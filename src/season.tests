@@ -6,7 +6,7 @@ import ./climbers { Climber, Progress }
 import ./climbs { Climb, Move, Style }
 import ./coach { Candidate }
 import ./skills { Skills }
-import ./tallies { Tally }
+import ./tallies { Tally, empty_tally }
 
 // One move in every tenth climb is really this much harder than it's rated.
 const sandbagging = 200
@@ -28,7 +28,7 @@ fn new_wall(edit rng: random.Rng) -> Wall {
     set.push(Climb { name: "{number}", moves })
   }
 
-  Wall { climbs: set, tallies: List.filled(60, List.filled(6, Tally {})) }
+  Wall { climbs: set, tallies: List.filled(60, List.filled(6, empty_tally)) }
 }
 
 data Person {

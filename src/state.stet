@@ -5,7 +5,7 @@ import server/store
 import ./access { Viewer }
 import ./climbers { Climber, Progress }
 import ./climbs { Climb }
-import ./tallies { Tally }
+import ./tallies { Tally, empty_tally }
 
 pub data ClimbIndexes { is_on_wall: store.Index<Bool> }
 
@@ -27,7 +27,7 @@ pub const database = saved_state.Database<State>.new()
 
 // One for each of the climb's moves.
 pub fn State.tallies_of(self, climb_id: Str, climb: Climb) -> List<Tally> {
-  @tallies.get(climb_id) else List.filled(climb.moves.size, Tally {})
+  @tallies.get(climb_id) else List.filled(climb.moves.size, empty_tally)
 }
 
 // Deletes a removed member's record. The library calls it as that member. She stays in the tallies,
@@ -47,7 +47,7 @@ fn counts_once(before: State, after: State, viewer: Viewer, climb_id: Str) -> Bo
   (old_counts, new_counts) =
     (before.tallies.get(climb_id) else [], after.tallies.get(climb_id) else [])
   from <= to and (from == to or to <= new_counts.size) and every at in 0..new_counts.size {
-    (was, now) = (old_counts.get(at) else Tally {}, new_counts[at])
+    (was, now) = (old_counts.get(at) else empty_tally, new_counts[at])
     if from <= at < to {
       now.climbers - was.climbers == 1
         and now.stopped - was.stopped <= if at == to - 1 { 1 } else { 0 }

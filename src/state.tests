@@ -1,9 +1,10 @@
 // These tests break each rule in `State.rules` on purpose. The routes never do, so nothing else
 // would notice if a rule were weakened or removed.
 import server/members
+import ./attempts { Attempt }
 import ./climbers { Limits }
 import ./climbs { Move }
-import ./skills { Skills }
+import ./skills { Chance, Skills }
 
 fn ladder() -> Climb {
   Climb { name: "Ladder", moves: [Move { style: :crimp, difficulty: 100 }] }
@@ -13,8 +14,18 @@ fn removed_ladder() -> Climb { Climb { ..ladder(), removed_at: Moment.epoch() } 
 
 fn record_of(owner: Str) -> Private<Climber> { Private(owner, Climber { skills: Skills(400) }) }
 
-fn one_stop() -> Tally {
-  Tally { climbers: 1, stopped: 1, expected_stops: 100, variance: 90_000 }
+// The tally of one climber who fell, and had this chance of holding the move.
+fn one_stop(chance: Chance = 900) -> Tally {
+  var counts: List<Tally> = [empty_tally], progress = Progress {}
+  attempt = Attempt.of("ladder", ladder().moves, 1, :fell) else panic("no such move")
+  tallies.count_attempt(edit counts, edit progress, attempt, [chance])
+  counts[0]
+}
+
+fn Tally.with_counts(take self, climbers: Size, stopped: Size) -> Tally {
+  @climbers = climbers
+  @stopped = stopped
+  self
 }
 
 // Returns the rule that this edit breaks, starting from a State that has one climb on the wall,
@@ -90,7 +101,7 @@ test "removing a climb leaves all that was learned alone" {
     match lesson {
       "record" => state.climbers.remove("ann")
       "progress" => add_progress(edit state, "ann", "ann")
-      else => state.tallies.put("gone", [Tally {}])
+      else => state.tallies.put("gone", [empty_tally])
     }
   })
 
@@ -103,11 +114,11 @@ test "a climb's tallies are never erased or lowered" {
   expect broken_rule("head", 2, state => state.tallies.put("gone", [])) == rule
 
   lowered = each(
-    Tally {},
-    Tally { ..one_stop(), climbers: 0 },
-    Tally { ..one_stop(), stopped: 0 },
-    Tally { ..one_stop(), expected_stops: 99 },
-    Tally { ..one_stop(), variance: 89_999 },
+    empty_tally,
+    one_stop().with_counts(0, 1),
+    one_stop().with_counts(1, 0),
+    one_stop(901),  // fewer expected stops
+    one_stop(99),   // less variance
   )
 
   expect broken_rule("head", 2, state => state.tallies.put("gone", [lowered])) == rule
@@ -127,19 +138,19 @@ fn broken_by_bo(furthest_move: Size?, counts: List<Tally>?) -> Text? {
 const counted_once = "a climber counts once on each move that she reaches"
 
 test "the tallies gain a climber on just the moves that her saved progress newly covers" {
-  (held, stop) = (Tally { ..one_stop(), stopped: 0 }, one_stop())
-  expect broken_by_bo(2, [held, stop, Tally {}]) is none
+  (held, stop) = (one_stop().with_counts(1, 0), one_stop())
+  expect broken_by_bo(2, [held, stop, empty_tally]) is none
   expect broken_by_bo(none, [stop]) == counted_once
   expect broken_by_bo(1, none) == counted_once
-  expect broken_by_bo(2, [held, Tally {}]) == counted_once
-  expect broken_by_bo(1, [Tally { ..stop, climbers: 2 }]) == counted_once
-  expect broken_by_bo(1, [Tally { ..stop, stopped: 2 }]) == counted_once
+  expect broken_by_bo(2, [held, empty_tally]) == counted_once
+  expect broken_by_bo(1, [stop.with_counts(2, 1)]) == counted_once
+  expect broken_by_bo(1, [stop.with_counts(1, 2)]) == counted_once
   expect broken_by_bo(2, [stop, stop]) == counted_once
-  expect broken_by_bo(1, [stop, Tally { expected_stops: 1 }]) == counted_once
+  expect broken_by_bo(1, [stop, stop.with_counts(0, 0)]) == counted_once
 }
 
 test "a climber can't count again on a move, or take back her progress" {
-  twice = Tally { ..one_stop(), climbers: 2, stopped: 2 }
+  twice = one_stop().with_counts(2, 2)
   expect broken_rule("ann", 0, state => state.tallies.put("gone", [twice])) == counted_once
   expect broken_rule("ann", 0, state => {
     state.progress.put(("ann", "gone"), Private("ann", Progress {}))

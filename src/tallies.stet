@@ -2,16 +2,24 @@
 //
 // A climber counts only the first time that she reaches a move. Otherwise one climber's project
 // would outweigh everyone else's experience of it.
+import server/store
 import ./attempts { Attempt }
 import ./climbers { Progress }
 import ./skills { Chance, certain }
 
-pub data Tally {
-  climbers: Size = 0,
-  stopped: Size = 0,
+// The last two fields are worked out from climbers' abilities, so they're private. Anyone who saw
+// one before and after an attempt could work out that climber's ability, however many others it
+// holds.
+pub type Tally {
+  pub climbers: Size = 0,
+  pub stopped: Size = 0,
   expected_stops: Size = 0,  // in thousandths of a climber
   variance: Size = 0,        // of the number stopped, in millionths
 }
+
+pub Tally is store.Row, Equal
+
+pub const empty_tally = Tally {}
 
 // Whether nothing that was counted in `earlier` has been taken away.
 pub fn Tally.includes(self, earlier: Tally) -> Bool {

@@ -39,3 +39,10 @@ test "a move is flagged only on enough evidence of a real difference" {
 test "a move that's rated hard isn't flagged for stopping everyone" {
   expect not is_flagged(100, 100, 100)
 }
+
+test "a tally includes another only if none of its figures is lower" {
+  was = Tally { climbers: 1, stopped: 1, expected_stops: 100, variance: 90_000 }
+  expect was.includes(was) and was.includes(Tally {})
+  expect not Tally { ..was, expected_stops: 99 }.includes(was)
+  expect not Tally { ..was, variance: 89_999 }.includes(was)
+}
