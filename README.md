@@ -107,6 +107,7 @@ Moves of 100 or less are never hard, so that a beginner can warm up.
   changes no climber's record or tally. Only setters change the wall, and a climber's record is read
   and changed only for her. These trust the library's store and sign-in, and the rules on changes
   are also checked at every write.
+- Changing one climber's record or progress changes no GET's reply to anyone else, nor any refusal.
 
 ## What's only tested
 

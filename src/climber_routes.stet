@@ -3,11 +3,11 @@ import error
 import json { Json }
 import server/http { Created, Reply, Request, Response, SignedIn }
 import server/verbs { Verbs }
-import ./access
+import ./access { Viewer }
 import ./climbers { Climber, Limits }
 import ./climbs { Level, Style }
 import ./skills { Skills }
-import ./state { database }
+import ./state { database, State }
 
 pub fn add_routes(edit router: http.Router<Text>) {
   router.write("POST /me/profile", create_profile)
@@ -15,7 +15,7 @@ pub fn add_routes(edit router: http.Router<Text>) {
   router.write("PUT /me/limits", set_limits)
 }
 
-data ProfileResponse is Json { abilities: Map<Text, Int>, limits: Limits }
+pub data ProfileResponse is Json { abilities: Map<Text, Int>, limits: Limits }
 
 fn describe(climber: Climber) -> ProfileResponse {
   abilities = Map.of(Style.all, style => ("{style.name}", Int(climber.skills.of(style).ability)))
@@ -38,7 +38,11 @@ fn create_profile(caller: SignedIn<Text>, request: Request, new: NewProfile) -> 
 }
 
 fn show_profile(caller: SignedIn<Text>, request: Request) -> ProfileResponse {
-  database.read(request, state => describe(access.climber(state, access.viewer_for(caller))))
+  database.read(request, state => profile_of(state, access.viewer_for(caller)))
+}
+
+pub fn profile_of(state: State, viewer: Viewer) -> ProfileResponse {
+  describe(access.climber(state, viewer))
 }
 
 fn set_limits(caller: SignedIn<Text>, request: Request, limits: Limits) -> Response {

@@ -11,7 +11,9 @@
 // - A climb is erased, rewritten or put back, or takes what it taught with it. `State.rules`
 //   refuses that too.
 // - A climber counts twice on one move. `State.rules` ties each count to her saved progress.
-// - Someone reads or changes another climber's record. The claim below and `State.rules` stop that.
+// - Someone reads or changes another climber's record. The claim below and `State.rules` stop that,
+//   and src/privacy.stet proves that no GET depends on it.
+// - The setters' report gives an ability away. A `Tally` keeps private what's worked out from one.
 
 import cores
 import settings
@@ -25,6 +27,7 @@ import server/saved_state
 import ./access
 import ./accounts
 import ./climber_routes
+import ./privacy
 import ./report_routes
 import ./session_routes
 import ./state { database }

@@ -13,7 +13,7 @@ pub fn add_routes(edit router: http.Router<Text>) {
   router.read("GET /reports/:id", show_report)
 }
 
-data MoveReport {
+pub data MoveReport {
   move: Int,
   style: Style,
   difficulty: Int,
@@ -22,7 +22,7 @@ data MoveReport {
   harder_than_rated: Bool,
 }
 
-data ClimbReport is Json { id: Text, name: Text, moves: List<MoveReport> }
+pub data ClimbReport is Json { id: Text, name: Text, moves: List<MoveReport> }
 
 fn report_on(stored: State, id: Str, climb: Climb) -> ClimbReport {
   var moves = List<MoveReport>()
@@ -41,21 +41,27 @@ fn report_on(stored: State, id: Str, climb: Climb) -> ClimbReport {
 }
 
 fn show_report(_: Setter, request: Request, id: Str) -> ClimbReport {
-  database.read(request, state => report_on(state, id, error.found(state.climbs.get(id))))
+  database.read(request, state => one_report(state, id))
 }
 
-data ReportsResponse is Json { climbs: List<ClimbReport>, next: Text? }
+pub fn one_report(state: State, id: Str) -> ClimbReport {
+  report_on(state, id, error.found(state.climbs.get(id)))
+}
+
+pub data ReportsResponse is Json { climbs: List<ClimbReport>, next: Text? }
+
+fn list_reports(_: Setter, request: Request, wanted: ClimbsWanted) -> ReportsResponse {
+  database.read(request, state => reports_page(state, wanted))
+}
 
 // Lists only the moves that are harder than they're rated.
-fn list_reports(_: Setter, request: Request, wanted: ClimbsWanted) -> ReportsResponse {
-  database.read(request, state => {
-    rows = state.climbs.all_with_key(it => it.is_on_wall, not wanted.removed)
-    page = rows.page(wanted.from, wanted.limit, (id, climb) => {
-      var report = report_on(state, id, climb)
-      report.moves.retain(move => move.harder_than_rated)
-      if report.moves.is_empty() { none } else { some(report) }
-    })
-
-    ReportsResponse { climbs: page.items, next: page.next }
+pub fn reports_page(state: State, wanted: ClimbsWanted) -> ReportsResponse {
+  rows = state.climbs.all_with_key(it => it.is_on_wall, not wanted.removed)
+  page = rows.page(wanted.from, wanted.limit, (id, climb) => {
+    var report = report_on(state, id, climb)
+    report.moves.retain(move => move.harder_than_rated)
+    if report.moves.is_empty() { none } else { some(report) }
   })
+
+  ReportsResponse { climbs: page.items, next: page.next }
 }

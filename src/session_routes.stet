@@ -19,7 +19,7 @@ pub fn add_routes(edit router: http.Router<Text>) {
   router.read("GET /me/next", show_advice)
 }
 
-data SessionResponse is Json { attempts: Int, fatigue: Int, warm_up_moves_left: Int }
+pub data SessionResponse is Json { attempts: Int, fatigue: Int, warm_up_moves_left: Int }
 
 fn describe_session(session: Session) -> SessionResponse {
   SessionResponse {
@@ -31,9 +31,11 @@ fn describe_session(session: Session) -> SessionResponse {
 
 fn show_session(caller: SignedIn<Text>, request: Request) -> SessionResponse {
   now = Clock.now()
-  database.read(request, state => {
-    describe_session(access.climber(state, access.viewer_for(caller)).session_at(now))
-  })
+  database.read(request, state => session_of(state, access.viewer_for(caller), now))
+}
+
+pub fn session_of(state: State, viewer: Viewer, now: Moment) -> SessionResponse {
+  describe_session(access.climber(state, viewer).session_at(now))
 }
 
 // Advice is worked out on each request and never stored, so it can't outlast a climb's removal.

@@ -5,7 +5,7 @@ import server/http { Created, Reply, Request, Response, SignedIn }
 import server/verbs { Verbs }
 import ./access { Setter }
 import ./climbs { Climb, Move, Moves, Name }
-import ./state { database }
+import ./state { database, State }
 
 pub fn add_routes(edit router: http.Router<Text>) {
   router.write("POST /climbs", add_climb)
@@ -14,7 +14,7 @@ pub fn add_routes(edit router: http.Router<Text>) {
   router.write("DELETE /climbs/:id", remove_climb)
 }
 
-data ClimbResponse is Json { id: Text, name: Text, moves: List<Move>, removed_at: Moment? }
+pub data ClimbResponse is Json { id: Text, name: Text, moves: List<Move>, removed_at: Moment? }
 
 fn describe(id: Str, climb: Climb) -> ClimbResponse {
   ClimbResponse { id, name: climb.name, moves: climb.moves, removed_at: climb.removed_at }
@@ -35,18 +35,24 @@ pub type PageSize = Int where 1 <= it <= 200
 pub data ClimbsWanted { removed: Bool = false, from: Text = "", limit: PageSize = 50 }
 pub ClimbsWanted is http.Query
 
-data ClimbsResponse is Json { climbs: List<ClimbResponse>, next: Text? }
+pub data ClimbsResponse is Json { climbs: List<ClimbResponse>, next: Text? }
 
 fn list_climbs(_: SignedIn<Text>, request: Request, wanted: ClimbsWanted) -> ClimbsResponse {
-  database.read(request, state => {
-    rows = state.climbs.all_with_key(it => it.is_on_wall, not wanted.removed)
-    page = rows.page(wanted.from, wanted.limit, (id, climb) => describe(id, climb))
-    ClimbsResponse { climbs: page.items, next: page.next }
-  })
+  database.read(request, state => climbs_page(state, wanted))
+}
+
+pub fn climbs_page(state: State, wanted: ClimbsWanted) -> ClimbsResponse {
+  rows = state.climbs.all_with_key(it => it.is_on_wall, not wanted.removed)
+  page = rows.page(wanted.from, wanted.limit, (id, climb) => describe(id, climb))
+  ClimbsResponse { climbs: page.items, next: page.next }
 }
 
 fn show_climb(_: SignedIn<Text>, request: Request, id: Str) -> ClimbResponse {
-  database.read(request, state => describe(id, error.found(state.climbs.get(id))))
+  database.read(request, state => one_climb(state, id))
+}
+
+pub fn one_climb(state: State, id: Str) -> ClimbResponse {
+  describe(id, error.found(state.climbs.get(id)))
 }
 
 fn remove_climb(setter: Setter, request: Request, id: Str) -> Response {
