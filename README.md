@@ -101,6 +101,7 @@ Moves of 100 or less are never hard, so that a beginner can warm up.
   down to tiredness.
 - Whichever route saves it, a move's tally gains a climber just when her saved progress first covers
   that move, and her progress never goes back.
+- A move is flagged exactly when its tally meets the rule in NOTES.md.
 - The rest that she needs, as the coach works it out, is long enough to recover and too short to
   undo her warm-up.
 - No route erases a climb, changes its moves, puts it back or lowers any of its tallies, and changing the wall
@@ -112,7 +113,7 @@ Moves of 100 or less are never hard, so that a beginner can warm up.
 ## What's only tested
 
 - That `GET /me/next` uses the current time, and how a reply is written as JSON.
-- The formulas for risk and fatigue, which of the safe climbs is chosen, and which moves are flagged.
+- The formulas for risk and fatigue, and which of the safe climbs is chosen.
 - That the estimates are any good. Simulated climbers end a season rated within 50 points of the
   truth on average, even if they cut their rests short. No real climber's data has been tried.
 - Who may appoint setters and read reports, and that saved attempts survive crashes and full disks.

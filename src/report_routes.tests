@@ -34,6 +34,24 @@ test "setters see the move that stops climbers who should hold it, even once it'
   })
 }
 
+test "a move isn't blamed for stopping climbers who were too tired to hold it" {
+  with_server(() => {
+    head = log_in("head")
+    (pumpy, crux) =
+      (set_climb(head, "Pumpy", :slab, [600; 20]), set_climb(head, "Crux", :crimp, [500]))
+    is_tired = each(true, false)
+    for name in ["ann", "bea", "cat"] {
+      climber = new_climber(name, 600)
+      if is_tired { _ = top(climber, pumpy, 20) }
+      _ = fall(climber, crux, 1)
+    }
+
+    report = head.get("/reports/{crux}")
+    expect report.int_at("moves.0.stopped") == 3
+    expect report.json_at("moves.0.harder_than_rated") == if is_tired { "false" } else { "true" }
+  })
+}
+
 test "a climber counts once across sessions, and stays counted when she leaves" {
   with_server(() => {
     (ann, head) = (new_climber("ann", 600), log_in("head"))

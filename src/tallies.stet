@@ -78,6 +78,13 @@ const least_deviations = 3
 pub fn Tally.is_harder_than_rated(self) -> Bool {
   claim if result { @stopped >= 3 and @stopped * 1_000 >= @expected_stops }
 
+  // NOTES.md's rule, in thousandths of a climber. It shares no limit with the code.
+  spec extra_stops = @stopped * 1_000 - @expected_stops
+  claim result
+    == (@stopped >= 3
+      and extra_stops * 100 >= 15 * 1_000 * @climbers
+      and extra_stops >= 3 * @variance.isqrt())
+
   excess = @stopped * certain - @expected_stops
   @stopped >= fewest_stops
     and excess >= least_excess_share * @climbers
