@@ -1,4 +1,4 @@
-import server/scenarios { TestClient, wait }
+import server/scenarios { TestClient, move_clock, wait }
 import ./gym { log_in, new_climber, set_climb, sign_up, top, with_server }
 
 with scenarios
@@ -127,5 +127,48 @@ test "she's steered toward the climbs that she hasn't topped, in later sessions 
     third = set_climb(head, "Third", :slab, [100; 12])
     _ = top(ann, third, 12)
     expect next_after_rest(ann) == "climb challenge Second"
+  })
+}
+
+test "new limits apply at once, and give her no attempts back" {
+  with_server(() => {
+    (ann, id) = (new_climber("ann", 900), set_climb(log_in("head"), "Ladder", :slab, [100]))
+    for _ in 0..2 { _ = top(ann, id, 1) }
+    for (limits, advice) in [
+      (`{"per_session":2,"per_climb":3}`, "rest limit_reached"),
+      (`{"per_session":3,"per_climb":2}`, "rest nothing_to_warm_up_on"),
+      (`{"per_session":3,"per_climb":3}`, "climb warm_up Ladder"),
+    ] {
+      expect ann.put("/me/limits", limits).status() == 200
+      expect next_after_rest(ann) == advice
+    }
+  })
+}
+
+test "if the clock is set back, she's cold, and her attempts still count" {
+  with_server(() => {
+    (ann, head) = (new_climber("ann", 500), log_in("head"))
+    _ = set_climb(head, "Project", :crimp, [500])
+    ladder = set_climb(head, "Ladder", :slab, [100; 12])
+    _ = top(ann, ladder, 12)
+    expect next_after_rest(ann) == "climb challenge Project"
+
+    move_clock(0s - 4h)
+    expect ann.get("/me/session").body == `{"attempts":1,"fatigue":25,"warm_up_moves_left":12}`
+    expect gym.fall(ann, ladder, 2).int_at("session.attempts") == 2
+    expect next_after_rest(ann) == "retry second_chance Ladder"
+  })
+}
+
+test "a repeated report gets its first advice, while her next request gets the current advice" {
+  with_server(() => {
+    (ann, head) = (new_climber("ann", 900), log_in("head"))
+    (id, keyed) =
+      (set_climb(head, "Ladder", :slab, [100]), ann.with_header("idempotency-key", "key-1"))
+    first = gym.fall(keyed, id, 1)
+    expect first.text_at("next.climb.id") == id
+    expect head.delete("/climbs/{id}").status() == 204
+    expect gym.fall(keyed, id, 1).body == first.body
+    expect next_after_rest(ann) == "rest nothing_to_warm_up_on"
   })
 }
