@@ -26,7 +26,9 @@ import server/private_rows
 import server/saved_state
 import ./access
 import ./accounts
+import ./advice_response
 import ./climber_routes
+import ./coach
 import ./privacy
 import ./report_routes
 import ./session_routes
@@ -36,6 +38,9 @@ import ./wall_routes
 // A climber's record can only be read for her, once she's signed in or in a change that's made for
 // her. That takes this claim and the two in src/access.stet.
 claim never uses private_rows.read_as except [access.viewer_for, access.writer_for]
+
+// No route can ask the coach about a wall or a climber other than the stored ones.
+claim never uses coach.advise except [advice_response.for_viewer]
 
 fn add_routes(edit router: http.Router<Text>) {
   accounts.add_routes(edit router)
