@@ -87,36 +87,61 @@ Moves of 100 or less are never hard, so that a beginner can warm up.
 
 ## What's proved
 
+These cover every request that runs to its end, and trust the library's store, routing and sign-in.
+
+**Advice**
 - Neither `GET /me/next` nor the reply to a report offers a removed climb, a hard climb before the
-  warm-up, a climb past either of her limits, or one with a move over 100 points above her, going by
-  what's stored. If she's rested and any other is on the wall, they offer one.
-- A report that could be true is accepted, and her record and progress are saved with it.
-- Each attempt counts once toward her limits, and only the moves that she held warm her up.
-  After half an hour off the wall, that count starts again from zero.
-- The moves above a fall have no effect on her record, and their tallies don't change.
-- A fall's cause is the one in the table above, for the risks that the coach works out.
-- No route changes her abilities or her session except by counting one more attempt, so setting new
-  limits gives her no attempts back.
-- An attempt can lower only her ability in the style that she fell on, and not if the fall is put
-  down to tiredness.
-- Whichever route saves it, a move's tally gains a climber just when her saved progress first covers
-  that move, and her progress never goes back.
-- A move is flagged exactly when its tally meets the rule in NOTES.md.
+  warm-up, a climb past either of her limits, or one with a move over 100 points above her. That goes
+  by what's stored, including the attempt just reported. If she's rested and any other climb is on
+  the wall, they offer one. A repeated `Idempotency-Key` is outside this: it gets the first reply
+  again, even if the climb that it offers has since been removed.
 - The rest that she needs, as the coach works it out, is long enough to recover and too short to
   undo her warm-up.
-- No route erases a climb, changes its moves, puts it back or lowers any of its tallies, and changing the wall
-  changes no climber's record or tally. Only setters change the wall, and a climber's record is read
-  and changed only for her. These trust the library's store and sign-in, and the rules on changes
-  are also checked at every write.
-- Changing one climber's record or progress changes no GET's reply to anyone else, nor any refusal.
+
+**Attempts**
+- A report is accepted just when she has a profile, the climb still takes reports, and it fits the
+  climb's moves. Her record and progress are then saved with it, unless the store itself fails.
+- Each attempt counts once toward her limits, and only the moves that she held warm her up. After
+  half an hour off the wall, that count starts again from zero.
+- The moves above a fall have no effect on her record, and their tallies don't change.
+- A fall's cause is the one in the table above, for the risks that the coach works out.
+- An attempt can lower only her ability in the style that she fell on, and not if the fall is put
+  down to tiredness.
+- A move is flagged just when its tally meets the rule in NOTES.md.
+
+**Stored data.** These hold for every route, including any that's added, and are also checked at
+every write.
+- While she has a record, her abilities and her session change only along with one more attempt. So
+  setting new limits gives her no attempts back.
+- A move's tally gains a climber just when her saved progress first covers that move. No tally is
+  erased or lowered, and her progress isn't lowered either.
+- No climb is erased, given other moves or put back, and changing the wall changes no climber's
+  record or tally.
+- Only setters change the wall, and a climber's record is changed only for her.
+
+**Privacy**
+- A climber's record is read only for her. Changing her record or her progress makes no difference to
+  anyone else's reply to a GET, even a setter's, or to a refusal. That covers the routes listed in
+  src/privacy.stet, which are all of today's, and says nothing of timing.
+- That proof stops at the tallies, which her attempts do change. Setters see a tally's two counts and
+  its flag, and the figures that come from abilities are private to src/tallies.stet. NOTES.md says
+  what a setter could still learn.
 
 ## What's only tested
 
-- That `GET /me/next` uses the current time, and how a reply is written as JSON.
-- The formulas for risk and fatigue, and which of the safe climbs is chosen.
+- That `GET /me/next` uses the current time, that the GET handlers call the functions that the privacy
+  proof covers, and how replies are written as JSON.
+- The formulas for risk, fatigue and learning, what an attempt adds to a tally's expected stops, and
+  which of the safe climbs is chosen.
+- That other climbers can't tell that she has climbed, even by a write, and that a setter can't tell
+  how strong she is from a move that has stopped fewer than three.
 - That the estimates are any good. Simulated climbers end a season rated within 50 points of the
   truth on average, even if they cut their rests short. No real climber's data has been tried.
-- Who may appoint setters and read reports, and that saved attempts survive crashes and full disks.
+- Who may appoint setters and read reports, that deleting an account erases her record, and that
+  saved attempts survive crashes and full disks.
 
-The size of the wall is checked at run time, and so is that a climber's record and progress are erased
-only with her account.
+## What's checked at run time
+
+- The wall has at most 1,000 climbs.
+- A climber's record and progress are erased only with her account, so she can't start afresh and
+  count twice.
