@@ -8,3 +8,5 @@ limits src/main.stet
   may edit ($DATA or data) including $MORE_DATA
   // That would let a route out of the proofs of `State.rules`.
   nobody may use saved_state.Tx.skip_proof
+  // A route that read the clock itself could do so before it read the data.
+  only src/present, test/, deps/server may use Clock.now
