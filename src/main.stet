@@ -29,7 +29,6 @@ import ./accounts
 import ./advice_response
 import ./climber_routes
 import ./coach
-import ./present
 import ./privacy
 import ./report_routes
 import ./session_routes

@@ -9,6 +9,7 @@ import ./attempts { Attempt, Outcome }
 import ./climbers { Climber }
 import ./climbs { Style }
 import ./falls { Cause, Fall }
+import ./present
 import ./sessions { Session }
 import ./state { database, State }
 import ./tallies
@@ -29,9 +30,9 @@ fn describe_session(session: Session) -> SessionResponse {
   }
 }
 
-fn show_session(caller: SignedIn<Text>, request: Request) -> SessionResponse {
-  now = Clock.now()
-  database.read(request, state => session_of(state, access.viewer_for(caller), now))
+fn show_session(caller: SignedIn<Text>) -> SessionResponse {
+  seen = present.look()
+  session_of(seen.state.value, access.viewer_for(caller), seen.now)
 }
 
 pub fn session_of(state: State, viewer: Viewer, now: Moment) -> SessionResponse {
@@ -39,15 +40,15 @@ pub fn session_of(state: State, viewer: Viewer, now: Moment) -> SessionResponse 
 }
 
 // Advice is worked out on each request and never stored, so it can't outlast a climb's removal.
-fn show_advice(caller: SignedIn<Text>, request: Request) -> AdviceResponse {
-  now = Clock.now()
-  database.read(request, state => {
-    claim if succeeds {
-      advice_response.is_sound(result, state, access.viewer_for(caller), now)
+fn show_advice(caller: SignedIn<Text>) -> AdviceResponse {
+  claim if succeeds {
+    any present.look returned seen {
+      advice_response.is_sound(result, seen.state.value, access.viewer_for(caller), seen.now)
     }
+  }
 
-    advice_response.for_viewer(state, access.viewer_for(caller), now)
-  })
+  seen = present.look()
+  advice_response.for_viewer(seen.state.value, access.viewer_for(caller), seen.now)
 }
 
 data Report is Json { reached: Int, outcome: Outcome }
