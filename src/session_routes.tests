@@ -160,15 +160,30 @@ test "if the clock is set back, she's cold, and her attempts still count" {
   })
 }
 
-test "a repeated report gets its first advice, while her next request gets the current advice" {
+test "a repeated report has the same fall, but not an offer that has since become unsafe" {
   with_server(() => {
-    (ann, head) = (new_climber("ann", 900), log_in("head"))
-    (id, keyed) =
-      (set_climb(head, "Ladder", :slab, [100]), ann.with_header("idempotency-key", "key-1"))
-    first = gym.fall(keyed, id, 1)
-    expect first.text_at("next.climb.id") == id
-    expect head.delete("/climbs/{id}").status() == 204
-    expect gym.fall(keyed, id, 1).body == first.body
-    expect next_after_rest(ann) == "rest nothing_to_warm_up_on"
+    (ann, head) = (new_climber("ann", 500), log_in("head"))
+    _ = top(ann, set_climb(head, "Ladder", :slab, [100; 12]), 12)
+    project = set_climb(head, "Project", :crimp, [400])
+    expect next_after_rest(ann) == "climb challenge Project"
+
+    wait(2m)
+    keyed = ann.with_header("idempotency-key", "key-1")
+    first = gym.fall(keyed, project, 1)
+    expect first.text_at("next.climb.id") == project
+
+    match each("removed", "cold", "at her limit") {
+      "removed" => expect head.delete("/climbs/{project}").status() == 204
+      "cold" => wait(30m)
+      else => for _ in 0..3 { _ = top(ann, project, 1) }
+    }
+
+    repeat = gym.fall(keyed, project, 1)
+    expect repeat.status() == 201 and repeat.header("x-already-done") == "1"
+    expect repeat.json_at("fall") == first.json_at("fall")
+    expect not repeat.contains(project)
+    expect repeat.json_at("next") == ann.get("/me/next").body
+    expect repeat.json_at("session") == ann.get("/me/session").body
+    expect top(keyed, project, 1).text_at("error") == "key_reused"
   })
 }
