@@ -10,3 +10,5 @@ limits src/main.stet
   nobody may use saved_state.Tx.skip_proof
   // A route that read the clock itself could do so before it read the data.
   only src/present, test/, deps/server may use Clock.now
+  // Routes call `advice_response.current`, so that they can't work out advice inside a change.
+  only src/advice_response, src/privacy may use src/advice_response.for_viewer

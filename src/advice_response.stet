@@ -1,9 +1,10 @@
 // The coach's advice from the stored data, as a client is sent it. Only this module can make an
-// `OfferResponse`, so every route that offers a climb has to call `for_viewer`.
+// `OfferResponse`, so every route that offers a climb has to call `current`.
 import json { Json }
 import ./access { Viewer }
 import ./climbs { Move }
 import ./coach { Advice, Candidate, Offer, Purpose, Rest }
+import ./present
 import ./state { State }
 
 pub type AdviceResponse = rest(RestResponse) | retry(OfferResponse) | climb(OfferResponse)
@@ -14,6 +15,16 @@ pub type OfferResponse { reason: Purpose, climb: OfferedClimb, top_percent: Int 
 pub OfferResponse is Json
 
 data OfferedClimb { id: Text, name: Text, moves: List<Move> }
+
+// This reads the store, so it can't be called inside a change, whose reply is kept for repeats.
+pub fn current(viewer: Viewer) -> AdviceResponse {
+  claim if succeeds {
+    any present.look returned seen { is_sound(result, seen.state.value, viewer, seen.now) }
+  }
+
+  seen = present.look()
+  for_viewer(seen.state.value, viewer, seen.now)
+}
 
 pub fn for_viewer(state: State, viewer: Viewer, now: Moment) -> AdviceResponse {
   claim fails == (access.stored_climber(state, viewer) is none)
