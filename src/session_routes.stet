@@ -39,16 +39,14 @@ pub fn session_of(state: State, viewer: Viewer, now: Moment) -> SessionResponse 
   describe_session(access.climber(state, viewer).session_at(now))
 }
 
-// Advice is worked out on each request and never stored, so it can't outlast a climb's removal.
 fn show_advice(caller: SignedIn<Text>) -> AdviceResponse {
   claim if succeeds {
-    any present.look returned seen {
-      advice_response.is_sound(result, seen.state.value, access.viewer_for(caller), seen.now)
+    any advice_response.current(viewer) returned advice {
+      viewer.id() == caller.id and identical(result, advice)
     }
   }
 
-  seen = present.look()
-  advice_response.for_viewer(seen.state.value, access.viewer_for(caller), seen.now)
+  advice_response.current(access.viewer_for(caller))
 }
 
 data Report is Json { reached: Int, outcome: Outcome }
@@ -60,23 +58,50 @@ fn describe_fall(fall: Fall) -> FallResponse {
   FallResponse { move: fall.move_number, style: fall.move.style, cause: fall.cause }
 }
 
+// All that's kept of a reply, for a request that repeats its Idempotency-Key. The rest goes stale.
+data Receipt { fall: FallResponse? }
+Receipt is Json { is_saved = true }
+
 fn report_attempt(caller: SignedIn<Text>, request: Request, id: Str, report: Report) -> Response {
+  // The reply's advice is worked out after the report is saved, even if this is a repeat.
+  claim before show_advice(asker) { asker.id == caller.id and save_once returned _ }
+  claim if succeeds {
+    any show_advice returned advice {
+      any reply_with(reply, _) returned sent {
+        identical(reply.next, advice) and identical(result, sent)
+      }
+    }
+  }
+
+  saved = save_once(caller, request, id, report)
+  body = saved.bytes()?.utf8() else panic("a receipt is plain text")
+  receipt = json.try_decode<Receipt>(body) else panic("a saved report has a receipt")
+  reply_with(
+    ReportResponse { fall: receipt.fall, session: show_session(caller), next: show_advice(caller) },
+    saved.is_repeat,
+  )
+}
+
+fn reply_with(reply: ReportResponse, is_repeat: Bool) -> Response {
+  response = Created(reply).respond()
+  if is_repeat { response.as_repeat() } else { response }
+}
+
+// The response's body is a `Receipt`. A repeat saves nothing, and gets the first one's.
+fn save_once(caller: SignedIn<Text>, request: Request, id: Str, report: Report) -> Response {
   database.write(request, caller, (state, tx) => {
-    // The report is saved once, as it was sent, and the reply's advice is sound by what's saved.
+    // The report is saved once, as it was sent.
     claim before save_report(_, viewer, climb_id, sent, now) {
       viewer.id() == old tx.user_id and climb_id == id and sent == report and now == old tx.now
     }
 
     claim save_report.calls.size == 1
     claim if succeeds {
-      any save_report returned reply {
-        identical(result, Created(reply).respond())
-          and advice_response.is_sound(reply.next, state, access.writer_for(tx), tx.now)
-      }
+      any save_report returned receipt { identical(result, Created(receipt).respond()) }
     }
 
-    reply = save_report(edit state, access.writer_for(tx), id, report, tx.now)
-    Created(reply).respond()
+    receipt = save_report(edit state, access.writer_for(tx), id, report, tx.now)
+    Created(receipt).respond()
   })
 }
 
@@ -87,7 +112,7 @@ fn save_report(
   id: Text,
   report: Report,
   now: Moment,
-) -> ReportResponse {
+) -> Receipt {
   spec before = access.stored_climber(old state, viewer)
   spec stored_climb = (old state).climbs.row(id)
 
@@ -114,13 +139,11 @@ fn save_report(
       == max(access.stored_progress(old state, viewer, id).furthest_move, report.reached)
   }
 
-  // The reply has the cause that was saved, and advice that allows for this attempt.
+  // The receipt has the cause that was saved.
   claim if succeeds {
     access.stored_climber(state, viewer) is some(saved)
       and result.fall?.cause == saved.last_session.last_fall?.cause
   }
-
-  claim if succeeds { advice_response.is_sound(result.next, state, viewer, now) }
 
   var climber = access.climber(state, viewer)
   climb = error.found(state.climbs.get(id))
@@ -141,10 +164,7 @@ fn save_report(
   access.save_progress(edit state, viewer, id, progress)
   state.tallies.put(id, counts)
 
-  session = climber.last_session
-  fall = session.last_fall.map(last => describe_fall(last))
-  next = advice_response.for_viewer(state, viewer, now)
-  ReportResponse { fall, session: describe_session(session), next }
+  Receipt { fall: climber.last_session.last_fall.map(last => describe_fall(last)) }
 }
 
 // `attempts.record` as a value, for the claim above.
