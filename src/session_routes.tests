@@ -187,3 +187,19 @@ test "a repeated report has the same fall, but not an offer that has since becom
     expect top(keyed, project, 1).text_at("error") == "key_reused"
   })
 }
+
+test "a session takes as many reports as the highest limit allows, and no more" {
+  set_time_limit(2m)
+  with_server(() => {
+    (ann, id) = (new_climber("ann", 900), set_climb(log_in("head"), "Ladder", :slab, [100]))
+    for _ in 0..999 { expect top(ann, id, 1).status() == 201 }
+    keyed = ann.with_header("idempotency-key", "key-1")
+    for _ in 0..2 { expect top(keyed, id, 1).int_at("session.attempts") == 1_000 }
+
+    refused = top(ann, id, 1)
+    expect refused.status() == 409 and refused.text_at("error") == "session_full"
+    expect ann.put("/me/limits", `{"per_session":5,"per_climb":3}`).status() == 200
+    wait(3h)
+    expect top(ann, id, 1).int_at("session.attempts") == 1
+  })
+}
