@@ -4,6 +4,9 @@ import ./climbs { Style }
 import ./sessions { Session }
 import ./skills { Skills }
 
+// In one session. Each of her writes saves her whole record, so it mustn't grow without end.
+pub const max_attempts = 1_000
+
 pub type AttemptLimit = Int where 1 <= it <= 1_000
 
 // How many attempts she wants in a session, in all and on any one climb.
@@ -46,6 +49,9 @@ pub fn Climber.can_follow(self, earlier: Climber?, now: Moment) -> Bool {
   (before, after) = (was.session_at(now), @last_session)
   @last_attempt_at == now
     and after.attempts - before.attempts == 1
+    and after.attempts <= max_attempts
+    and after.attempts_by_climb.size - before.attempts_by_climb.size <= 1
+    and after.moves_fallen_on.size - before.moves_fallen_on.size <= 1
     and before.attempts_by_climb.all((id, count) => after.attempts_on(id) >= count)
     and Style.all.all(style => {
       @skills.of(style).ability >= was.skills.of(style).ability

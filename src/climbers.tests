@@ -51,3 +51,19 @@ test "an attempt is timed and counted, and lowers an ability only by a fall that
 
   expect not Climber { ..next, last_session }.can_follow(was, later)
 }
+
+test "a session grows by one climb and one fall at a time, for at most 1,000 attempts" {
+  var was = after_slip(Climber { skills: Skills(500) }, "arete", start)
+  was.last_session.attempts = 999
+  var next = after_slip(was, "roof", later)
+  expect next.can_follow(was, later)
+  expect not after_slip(next, "roof", later).can_follow(next, later)
+
+  if each(true, false) {
+    next.last_session.attempts_by_climb["slab"] = 1
+  } else {
+    next.last_session.moves_fallen_on.add(("slab", 1))
+  }
+
+  expect not next.can_follow(was, later)
+}
