@@ -116,9 +116,10 @@ fn save_report(
   spec before = access.stored_climber(old state, viewer)
   spec stored_climb = (old state).climbs.row(id)
 
-  // It accepts every report that could be true, and no other.
+  // While her session has room, it accepts every report that could be true, and no other.
   claim succeeds
-    == (before is not none
+    == (before is some(was)
+      and was.session_at(now).attempts < 1_000
       and stored_climb is some(climb)
       and (if climb.removed_at is some(at) { now - at < 1h })
       and 1 <= report.reached <= climb.moves.size
@@ -156,6 +157,10 @@ fn save_report(
     Attempt.of(id, climb.moves, report.reached, report.outcome),
     "must be the number of one of the climb's moves, and its last if you topped it",
   )
+
+  if climber.session_at(now).attempts >= climbers.max_attempts {
+    fail error.conflict("This session can't take any more attempts.", code: "session_full")
+  }
 
   var progress = access.progress(state, viewer, id), counts = state.tallies_of(id, climb)
   chances = attempts.record(edit climber, attempt, now)
