@@ -137,7 +137,9 @@ fn save_report(
 
   claim if succeeds {
     access.stored_progress(state, viewer, id).furthest_move
-      == max(access.stored_progress(old state, viewer, id).furthest_move, report.reached)
+        == max(access.stored_progress(old state, viewer, id).furthest_move, report.reached)
+      and access.stored_progress(state, viewer, id).is_topped
+        == (access.stored_progress(old state, viewer, id).is_topped or report.outcome is :topped)
   }
 
   // The receipt has the cause that was saved.

@@ -42,8 +42,11 @@ pub fn State.remove_member(edit self, edit tx: Tx, _member_id: Str) {
 // Whether her saved progress on a climb hasn't gone back, and its tallies have gained her on just
 // the moves that it newly covers.
 fn counts_once(before: State, after: State, viewer: Viewer, climb_id: Str) -> Bool {
-  from = access.progress(before, viewer, climb_id).furthest_move
-  to = access.progress(after, viewer, climb_id).furthest_move
+  earlier = access.progress(before, viewer, climb_id)
+  later = access.progress(after, viewer, climb_id)
+  if earlier.is_topped and not later.is_topped { return false }
+
+  (from, to) = (earlier.furthest_move, later.furthest_move)
   (old_counts, new_counts) =
     (before.tallies.get(climb_id) else [], after.tallies.get(climb_id) else [])
   from <= to and (from == to or to <= new_counts.size) and every at in 0..new_counts.size {

@@ -157,6 +157,16 @@ test "a climber can't count again on a move, or take back her progress" {
   }) == counted_once
 }
 
+test "a climb that she has topped stays topped" {
+  var before = State {}, tx = saved_state.fake_tx("ann", Moment.epoch())
+  topped = Progress { furthest_move: 1, is_topped: true }
+  before.progress.insert(("ann", "ladder"), Private("ann", topped))
+  var after = copy before
+  after.progress.put(("ann", "ladder"), Private("ann", Progress { ..topped, is_topped: false }))
+  saved_state.run_rules(before, after, edit tx)
+  expect tx.broken_rule.map(broken => "{broken.text()}") == counted_once
+}
+
 test "a climber's record is erased only with her account" {
   var joining = saved_state.fake_tx("", Moment.epoch()), before = State {}
   id = members.add_account(edit joining, "ann", members.no_password(), database).id

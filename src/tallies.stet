@@ -43,6 +43,7 @@ pub fn count_attempt(
   claim tallies.size == (old tallies).size
   claim every at in 0..tallies.size { tallies[at].includes((old tallies)[at]) }
   claim progress.furthest_move == max(old progress.furthest_move, attempt.reached())
+  claim progress.is_topped == (old progress.is_topped or attempt.fell_on is none)
   claim every at in 0..tallies.size {
     if old progress.furthest_move <= at < attempt.reached() {
       tallies[at].climbers == (old tallies)[at].climbers + 1
