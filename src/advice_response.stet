@@ -6,6 +6,7 @@ import ./climbs { Move }
 import ./coach { Advice, Candidate, Offer, Purpose, Rest }
 import ./present
 import ./state { State }
+import ./climbers { Climber }
 
 pub type AdviceResponse = rest(RestResponse) | retry(OfferResponse) | climb(OfferResponse)
 pub AdviceResponse is Json { tag = :member("action") }
@@ -42,7 +43,8 @@ pub fn for_viewer(state: State, viewer: Viewer, now: Moment) -> AdviceResponse {
 // needs to, or no stored climb is safe.
 pub spec fn is_sound(advice: AdviceResponse, state: State, viewer: Viewer, now: Moment) -> Bool {
   climber = access.stored_climber(state, viewer) else return false
-  is_rested = climber.session_at(now).is_rested()
+  is_rested = climber.session_at(now).pump <= 10
+  if advice is :rest(rest) and not is_right_rest(rest, climber, now) { return false }
   match advice {
     :retry(offer) | :climb(offer) => is_rested
       and state.climbs.row(offer.climb.id) is some(climb)
@@ -53,6 +55,21 @@ pub spec fn is_sound(advice: AdviceResponse, state: State, viewer: Viewer, now: 
       if state.climbs.row(id) is some(climb) { not coach.is_safe_to_offer(climber, id, climb, now) }
     }
   }
+}
+
+// She's sent home just when she has used her attempts. A timed rest leaves her rested and no
+// colder, even if she asks partway through it, unless the clock is back before her last attempt.
+spec fn is_right_rest(rest: RestResponse, climber: Climber, now: Moment) -> Bool {
+  session = climber.session_at(now)
+  is_at_limit = session.attempts >= climber.limits.per_session
+  (rest.reason == "limit_reached") == is_at_limit
+    and (rest.seconds is not none) == (not is_at_limit and session.pump > 10)
+    and if rest.seconds is some(seconds) and climber.last_attempt_at is some(at) and at <= now {
+      rested = climber.last_session.after_break(now - at + Duration.from_seconds(seconds))
+      rested.pump <= 10 and rested.moves_held == session.moves_held
+    } else {
+      true
+    }
 }
 
 fn describe(advice: Advice) -> AdviceResponse {
