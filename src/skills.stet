@@ -50,6 +50,10 @@ pub fn Skills.margin(self, move: Move) -> Int { @of(move.style).ability - move.d
 
 pub fn Skills.learn_from_hold(edit self, move: Move) {
   claim @of(move.style).ability >= (old self).of(move.style).ability
+  claim if (old self).margin(move) < 0 {
+    @of(move.style).ability > (old self).of(move.style).ability
+  }
+
   claim every other: Style { other == move.style or @of(other) == (old self).of(other) }
 
   skill = @of(move.style)
@@ -61,6 +65,10 @@ pub fn Skills.learn_from_hold(edit self, move: Move) {
 // tired.
 pub fn Skills.learn_from_fall(edit self, move: Move, chance: Chance) {
   claim @of(move.style).ability <= (old self).of(move.style).ability
+  claim if chance >= 500 and (old self).of(move.style).ability > 0 {
+    @of(move.style).ability < (old self).of(move.style).ability
+  }
+
   claim every other: Style { other == move.style or @of(other) == (old self).of(other) }
 
   skill = @of(move.style)
