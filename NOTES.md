@@ -7,16 +7,29 @@
   fallen off it. And once a move has stopped three climbers, its flag depends on their abilities, so a
   setter who makes up accounts could use it to narrow down a real climber's. Ending those would take a
   report that's delayed, and accounts that the gym vouches for.
+- **Should anyone be able to join?** Here they can, and nobody can remove them. Three made-up accounts
+  can flag any move. Nothing limits how often a member writes, and one can hold about 50 MB of the
+  server's memory for a day with `Idempotency-Key`s. The alternative is for the gym to invite them.
+- **Should new climbers count toward a flag?** Here they do, while their abilities are still guesses
+  that each move shifts a lot, even within one attempt. So honest moves can be flagged on a gym's
+  first wall. With 150 simulated newcomers, that was about 2 of 354, or 10 if each climb had one
+  style, and under 1 on later walls. Judging each move by her ability at the start of the attempt
+  cut the 10 to 7, but missed slightly more of the underrated moves. Leaving newcomers out would
+  delay every flag.
 - **What does the limit on attempts count?** The spec could mean a session or one climb, and all
   attempts or only hard ones. A climber has both limits, every attempt counts, and past a limit
   not even an easy climb is offered. That keeps the spec's promise under each reading.
 - **What is a hard climb, and when is a warm-up complete?** The spec doesn't say. Hard is measured
   against the climber's own abilities, and a warm-up is a number of moves held. The numbers are
-  guesses that a coach should look over.
+  guesses that a coach should look over. A move of 100 or less is never hard, so a cold climber of
+  level 0 may be offered one that she'd hold only 7% of the time. Without that exception, nobody
+  below 150 would be offered a warm-up.
 - **Should fatigue excuse a fall that was unlikely even so?** Here it has to add 15 percentage points
   to her risk, as well as double it. So a fall whose risk went from 1.5% to 4% is a slip, and can cost
   a new climber over a grade in that style. If doubling were enough, the simulated climbers who cut
   their rests short would be rated about 60 points from the truth, and not 36.
+- **May the only head setter delete her account?** Here she may, and nobody can appoint setters until
+  the server is started with a new `ADMIN_NAME`. The alternative is to refuse her.
 - **Can one move have several styles?** Here it has one, the style that decides it, so that a fall
   points at one weakness.
 
@@ -32,14 +45,14 @@
 ## Other rules
 - An attempt is recorded even if it goes against the advice or her limits, and any move that she
   holds counts toward the warm-up, even on a hard climb that she chose herself.
+- A session takes 1,000 reports, and then refuses them with 409 `session_full` until it ends.
 - An attempt is timed from when it's reported, so she should report each one as she comes off.
 - A removed climb takes reports for another hour, and then refuses them with 409.
 - A climb can't be edited. To change a rating, remove the climb and add it again.
 - Her starting level is given once, and is trusted until her results correct it. New limits apply
   at once, even in the middle of a session.
-- A repeated `Idempotency-Key` gets the first reply, with the advice as it was then.
-  `GET /me/next` is always current.
-- If the server's clock goes back past her last attempt, she's taken to be cold and unrested.
+- If the server's clock goes back past her last attempt, she's taken to be cold, and no rest counts
+  until it catches up or she reports again.
 - Of two climbs that suit her equally, the older is offered.
 - A move's tally counts what happened the first time that each climber reached it, and allows for her
   ability and fatigue at the time.
@@ -47,5 +60,5 @@
   is at least 15% of those who reached it and 3 standard deviations.
 - Setters see counts and flags, but no names or abilities. A climber who deletes her account stays in them, and counts again
   if she rejoins.
-- A head setter can't be demoted. If she deletes her account, start the server with a new
-  `ADMIN_NAME`.
+- A head setter can't be demoted.
+- A deleted record can stay in the server's files for a day.

@@ -3,10 +3,10 @@
 // What must never happen, and what stops it:
 // - A fall teaches something about the moves above it. An `Attempt` doesn't hold them.
 // - A climb is offered that's been removed, is hard for a cold climber or is past her limits.
-//   Only `advice_response.for_viewer` can make an offer, and it claims that none is.
+//   A route can get an offer only from `advice_response.current`, which claims that none is.
 // - A fall from tiredness lowers an ability. `attempts.record` claims that it doesn't.
-// - Her abilities, warm-up or count of attempts change without an attempt. `State.rules` refuses
-//   that.
+// - Her abilities, warm-up or count of attempts change without an attempt, or her session grows
+//   without end. `State.rules` refuses both.
 // - Someone who isn't a setter changes the wall. `State.rules` refuses that, whichever route tries.
 // - A climb is erased, rewritten or put back, or takes what it taught with it. `State.rules`
 //   refuses that too.
