@@ -64,7 +64,10 @@ Receipt is Json { is_saved = true }
 
 fn report_attempt(caller: SignedIn<Text>, request: Request, id: Str, report: Report) -> Response {
   // The reply's advice is worked out after the report is saved, even if this is a repeat.
-  claim before show_advice(asker) { asker.id == caller.id and save_once returned _ }
+  claim before show_advice(asker) {
+    asker.id == caller.id and save_once(_, _, id, report) returned _
+  }
+
   claim if succeeds {
     any show_advice returned advice {
       any reply_with(reply, _) returned sent {
