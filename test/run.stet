@@ -1,6 +1,7 @@
 // A check of the built server, for what a simulation can't show: real sockets, files and sizes.
 // It's run in an empty folder, with the program's path in PROGRAM and its address in URL.
 import exec
+import io
 import json { Json }
 import settings
 import unix
@@ -10,17 +11,25 @@ data Login is Json { name: Text, password: Text }
 data Joined is Json { token: Text }
 data Move { style: Text, difficulty: Int }
 data NewClimb is Json { name: Text, moves: List<Move> }
-data Climb is Json { id: Text }
+data Climb is Json { id: Text, name: Text }
 data Climbs is Json { climbs: List<Climb> }
+data Tally { climbers: Int, stopped: Int, harder_than_rated: Bool }
+data Report is Json { moves: List<Tally> }
 data Profile is Json { abilities: Map<Text, Int> }
 data Session is Json { attempts: Int }
 data Advice is Json { action: Text }
-data Recorded is Json { next: Advice }
+data Recorded is Json { session: Session, next: Advice }
 
 const most_climbs = 1_000
 const most_moves = 40
+const most_attempts = 1_000
 const longest_name = 200
 const password = "a long password"
+
+// The data folder as an earlier version left it, with the head setter and four climbers of level
+// 2,000. Ann, Bea and Cat fell off Sandbag, Ann and Bea fell off Suspect, and Dee hasn't climbed.
+// Each of those has one move of 300. A third climb's name is two spaces.
+const old_store = embed "old_store/"
 
 // Starts the server, and waits until it says that it's ready.
 fn start() -> exec.Child {
@@ -40,18 +49,37 @@ fn start() -> exec.Child {
   server
 }
 
-fn signed_in(name: Str, is_new: Bool) -> web.Client {
+fn signed_in(name: Str) -> web.Client {
   url = settings.url("URL") else panic("URL isn't set")
   var api = web.Client { site: web.site(url) }
-  login = json.encode(Login { name, password })
-  joined = if is_new {
-    api.post_json<Joined>("/join", login)
-  } else {
-    api.post_json<Joined>("/login", login)
-  }
-
+  joined = api.post_json<Joined>("/login", json.encode(Login { name, password }))
   api.auth = web.bearer_from_secret(copy joined.token, url)
   api
+}
+
+fn fall(climber: web.Client, climb_id: Str, reached: Int) -> Recorded {
+  body = json.object().put("reached", reached).put("outcome", "fell").finish()
+  climber.post_json<Recorded>("/climbs/{climb_id}/attempts", body)
+}
+
+fn check_tally(head: web.Client, climb_id: Str, stopped: Int, harder_than_rated: Bool) {
+  expected = Tally { climbers: stopped, stopped, harder_than_rated }
+  if head.get_json<Report>("/reports/{climb_id}").moves != [expected] { panic("a tally is wrong") }
+}
+
+// Checks that what's in `old_store` still counts, and then clears the wall.
+fn check_old_store(head: web.Client) {
+  wall = head.get_json<Climbs>("/climbs").climbs
+  [sandbag, suspect, blank] = wall else panic("an old climb is lost")
+  if blank.name != "  " { panic("an old name has changed") }
+  check_tally(head, sandbag.id, 3, harder_than_rated: true)
+  check_tally(head, suspect.id, 2, harder_than_rated: false)
+  _ = fall(signed_in("cat"), suspect.id, 1)
+  check_tally(head, suspect.id, 3, harder_than_rated: true)
+
+  for climb in wall {
+    _ = head.request("/climbs/{climb.id}", web.Request { method: "DELETE" })
+  }
 }
 
 // Fills the wall with the longest climbs, and returns their ids.
@@ -70,25 +98,23 @@ fn fill_wall(head: web.Client) -> List<Text> {
 }
 
 fn main() {
+  io.make_folders("data")
+  for (name, bytes) in old_store { io.save("data/{name}", bytes) }
   var server = start()
-  head = signed_in("head", is_new: false)
+  head = signed_in("head")
+  check_old_store(head)
   ids = fill_wall(head)
 
-  // Three strong climbers fall off the last move of every climb, all in one session.
+  // Three strong climbers fall off the last move of each climb, until their sessions are full.
   for name in ["ann", "bea", "cat"] {
-    climber = signed_in(name, is_new: true)
-    _ = climber.post_json<Profile>(
-      "/me/profile",
-      `{"level":2000,"limits":{"per_session":1000,"per_climb":1000}}`,
-    )
-
+    climber = signed_in(name)
     if climber.get_json<Advice>("/me/next").action != "climb" { panic("nothing was offered") }
     for id in ids {
-      _ = climber.post_json<Recorded>("/climbs/{id}/attempts", `{"reached":40,"outcome":"fell"}`)
+      if fall(climber, id, most_moves).session.attempts == most_attempts { break }
     }
   }
 
-  ann = signed_in("ann", is_new: false)
+  ann = signed_in("ann")
   profile = ann.get_json<Profile>("/me/profile")
   flagged = head.get_json<Climbs>("/reports?limit=200")
   if flagged.climbs.is_empty() { panic("no move was flagged") }
@@ -97,7 +123,7 @@ fn main() {
   _ = exec.stop(server, :kill, 0s)
   server = start()
   if ann.get_json<Profile>("/me/profile") != profile { panic("her abilities are lost") }
-  if ann.get_json<Session>("/me/session").attempts != most_climbs { panic("attempts are lost") }
+  if ann.get_json<Session>("/me/session").attempts != most_attempts { panic("attempts are lost") }
   if head.get_json<Climbs>("/reports?limit=200") != flagged { panic("the tallies are lost") }
   if ann.get_json<Climbs>("/climbs?limit=200").climbs.size != 200 { panic("the wall is lost") }
 
