@@ -1,6 +1,6 @@
 // Helpers for the tests that run the real server on a simulated network, disk and clock.
 import json
-import server/scenarios { Reply, TestClient, anonymous, as_user }
+import server/scenarios { Reply, TestClient, anonymous, as_user, day, wait }
 import ./climbs { Level, Move, Style }
 import ./main
 
@@ -22,6 +22,15 @@ pub fn new_climber(name: Str, level: Level) -> TestClient {
   climber = sign_up(name)
   expect climber.post("/me/profile", json.object().put("level", level).finish()).status() == 201
   climber
+}
+
+// Returns climbers whose only attempt was yesterday, and left their abilities as they were.
+pub fn returning_climbers(head: TestClient, count: Int, level: Level) -> List<TestClient> {
+  step = set_climb(head, "Step", :slab, [0])
+  climbers = List.filled_by(count, number => new_climber("regular{number}", level))
+  for climber in climbers { expect top(climber, step, 1).status() == 201 }
+  wait(day)
+  climbers
 }
 
 // The body for a climb whose moves all have one style.

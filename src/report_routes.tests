@@ -1,6 +1,6 @@
 import tasks
-import server/scenarios { wait }
-import ./gym { fall, log_in, new_climber, set_climb, top, with_server }
+import server/scenarios { TestClient, wait }
+import ./gym { fall, log_in, new_climber, returning_climbers, set_climb, top, with_server }
 
 with scenarios
 
@@ -88,5 +88,34 @@ test "reports that arrive together, as the climb is removed, are each counted on
     expect report.int_at("moves.0.climbers") == 2 and report.int_at("moves.0.stopped") == 1
     expect report.int_at("moves.1.climbers") == 1
     expect climbers.all(climber => climber.get("/me/session").int_at("attempts") == 2)
+  })
+}
+
+// A move's `climbers`, `stopped` and `harder_than_rated`.
+fn tally(head: TestClient, climb_id: Str, at: Int = 0) -> (Int, Int, Bool) {
+  report = head.get("/reports/{climb_id}")
+  (
+    report.int_at("moves.{at}.climbers"),
+    report.int_at("moves.{at}.stopped"),
+    report.json_at("moves.{at}.harder_than_rated") == "true",
+  )
+}
+
+// Eighty climbers of level 500 try three moves of 500, each of which stops half who reach it.
+fn expect_no_flag_on_even_chances(head: TestClient, climbers: [TestClient]) {
+  id = set_climb(head, "Honest", :crimp, [500; 3])
+  for climber in climbers[..40] { _ = fall(climber, id, 1) }
+  for climber in climbers[40..60] { _ = fall(climber, id, 2) }
+  for climber in climbers[60..70] { _ = fall(climber, id, 3) }
+  for climber in climbers[70..] { _ = top(climber, id, 3) }
+  expect [0, 1, 2].map(at => tally(head, id, at))
+    == [(80, 40, false), (40, 20, false), (20, 10, false)]
+  expect head.get("/reports").int_at("climbs.size") == 0
+}
+
+test "moves that stop as many returning climbers as their ratings say aren't flagged" {
+  with_server(() => {
+    head = log_in("head")
+    expect_no_flag_on_even_chances(head, returning_climbers(head, 80, 500))
   })
 }
