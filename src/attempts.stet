@@ -3,6 +3,7 @@ import json { Json }
 import ./climbers { Climber }
 import ./climbs { Move, Moves, Style }
 import ./falls { Circumstances, Fall }
+import ./sessions { Session }
 import ./skills { Chance, Skills, hold_chance }
 
 pub type Outcome = fell | topped
@@ -65,6 +66,18 @@ fn after_hold(take abilities: Skills, move: Move) -> Skills {
   abilities
 }
 
+// Her session once she has held these moves, for the fatigue that they leave her with.
+spec fn tired_by(moves: [Move], abilities: Skills, before: Session) -> Session {
+  last = moves.last() else return before
+  below = moves[..moves.size - 1]
+  after_try(tired_by(below, abilities, before), after_holding(abilities, below).margin(last))
+}
+
+fn after_try(take session: Session, margin: Int) -> Session {
+  _ = session.try_move(margin)
+  session
+}
+
 // A fall from tiredness shows that she's more tired than was thought, by this much.
 const unseen_fatigue = 20
 
@@ -73,8 +86,19 @@ const unseen_fatigue = 20
 pub fn record(edit climber: Climber, attempt: Attempt, now: Moment) -> List<Chance> {
   spec before = (old climber).skills
   spec session_before = (old climber).session_at(now)
+  spec fatigue_at_fall = tired_by(attempt.held, before, session_before).fatigue()
 
   claim result.size == attempt.held.size + if attempt.fell_on is none { 0 } else { 1 }
+
+  // Each move is judged by her abilities when the attempt began, less her fatigue at that move.
+  claim every at in 0..attempt.held.size {
+    fatigue = tired_by(attempt.held[..at], before, session_before).fatigue()
+    result[at] == hold_chance(before.margin(attempt.held[at]) - fatigue)
+  }
+
+  claim if attempt.fell_on is some(move) {
+    result.last() == hold_chance(before.margin(move) - fatigue_at_fall)
+  }
 
   claim every style: Style {
     attempt.touches(style) or climber.skills.of(style) == before.of(style)
@@ -96,10 +120,11 @@ pub fn record(edit climber: Climber, attempt: Attempt, now: Moment) -> List<Chan
       and fall.climb_id == attempt.climb_id
       and fall.move_number == attempt.reached()
       and fall.move == move
-      and result.last() is some(tired_chance)
       and fall.cause == falls.diagnose(Circumstances {
         fresh_chance: hold_chance(after_holding(before, attempt.held).margin(move)),
-        tired_chance,
+        tired_chance: hold_chance(
+          after_holding(before, attempt.held).margin(move) - fatigue_at_fall
+        ),
         started_rested: session_before.pump <= 10,
         fell_here_before: session_before.moves_fallen_on.has((attempt.climb_id, attempt.reached())),
       })
@@ -132,6 +157,7 @@ pub fn record(edit climber: Climber, attempt: Attempt, now: Moment) -> List<Chan
   started_rested = session.is_rested()
   for at, move in attempt.held {
     invariant identical(climber.skills, after_holding(before, attempt.held[..at]))
+    invariant identical(session, tired_by(attempt.held[..at], before, session_before))
 
     chances.push(session.try_move(climber.skills.margin(move)))
     climber.skills.learn_from_hold(move)
