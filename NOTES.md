@@ -54,8 +54,7 @@
 - If the server's clock goes back past her last attempt, she's taken to be cold, and no rest counts
   until it catches up or she reports again.
 - Of two climbs that suit her equally, the older is offered.
-- A move's tally counts what happened the first time that each climber reached it, and allows for her
-  ability and fatigue at the time.
+- A move's tally counts what happened the first time that each climber reached it.
 - A move is flagged once it has stopped at least 3 climbers, and the excess over what was expected
   is at least 15% of those who reached it and 3 standard deviations.
 - Setters see counts and flags, but no names or abilities. A climber who deletes her account stays in them, and counts again

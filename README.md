@@ -86,6 +86,13 @@ Advice has an `action` and a `reason`. A retry or a climb also has the `climb` a
 A climb is **hard** if one of its moves is less than 150 points below her ability in that style.
 Moves of 100 or less are never hard, so that a beginner can warm up.
 
+## How it flags moves
+
+A move is flagged if it stops more climbers than expected. Nobody's true ability is known, so:
+
+- Each move is judged by the abilities that she had when that attempt began, less her fatigue at that
+  move. Her learning, the cause of her fall and her advice don't use this rule.
+
 ## What's proved
 
 These cover every request that runs to its end, and trust the library's store, routing and sign-in.

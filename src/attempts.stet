@@ -81,8 +81,9 @@ fn after_try(take session: Session, margin: Int) -> Session {
 // A fall from tiredness shows that she's more tired than was thought, by this much.
 const unseen_fatigue = 20
 
-// Updates her abilities and her session. Returns the chance that she was given of holding each move
-// that she touched, before it was known whether she had.
+// Updates her abilities and her session. Returns her chance of holding each move that she touched,
+// for the tallies. That leaves out what this attempt taught, or a lucky hold would make the next
+// move look as if it should have been easy.
 pub fn record(edit climber: Climber, attempt: Attempt, now: Moment) -> List<Chance> {
   spec before = (old climber).skills
   spec session_before = (old climber).session_at(now)
@@ -154,20 +155,21 @@ pub fn record(edit climber: Climber, attempt: Attempt, now: Moment) -> List<Chan
   claim climber.last_session.moves_fallen_on.size <= session_before.moves_fallen_on.size + 1
 
   var session = climber.session_at(now), chances = List<Chance>()
-  started_rested = session.is_rested()
+  (starting_skills, started_rested) = (climber.skills, session.is_rested())
   for at, move in attempt.held {
     invariant identical(climber.skills, after_holding(before, attempt.held[..at]))
     invariant identical(session, tired_by(attempt.held[..at], before, session_before))
 
-    chances.push(session.try_move(climber.skills.margin(move)))
+    chances.push(session.chance_of_holding(starting_skills.margin(move)))
+    _ = session.try_move(climber.skills.margin(move))
     climber.skills.learn_from_hold(move)
   }
 
   session.last_fall = none
   if attempt.fell_on is some(move) {
     (climb_id, move_number) = (attempt.climb_id, attempt.held.size + 1)
+    chances.push(session.chance_of_holding(starting_skills.margin(move)))
     tired_chance = session.try_move(climber.skills.margin(move))
-    chances.push(tired_chance)
     cause = falls.diagnose(Circumstances {
       fresh_chance: hold_chance(climber.skills.margin(move)),
       tired_chance,

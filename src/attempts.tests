@@ -1,5 +1,4 @@
 import ./climbs { Level }
-import ./sessions { Session }
 
 fn crimp(difficulty: Level) -> Move { Move { style: :crimp, difficulty } }
 
@@ -54,4 +53,13 @@ test "topping a climb leaves no fall to work on" {
   top = Attempt.of("arete", [crimp(500)], 1, :topped) else panic("no such move")
   expect record(edit climber, top, Moment.epoch() + 10m).size == 1
   expect climber.last_session.last_fall is none and climber.last_session.attempts_on("arete") == 2
+}
+
+test "a hold doesn't raise the chance that the next move is judged by, but it counts in a fall" {
+  var climber = Climber { skills: Skills(500) }
+  attempt = Attempt.of("arete", [crimp(500), crimp(500)], 2, :fell) else panic("no such move")
+  expect record(edit climber, attempt, Moment.epoch()) == [500, hold_chance(-12)]
+
+  // The hold took her to 560, where she'd usually hold the second move.
+  expect climber.last_session.last_fall?.cause == :slip
 }

@@ -60,10 +60,14 @@ pub fn Session.tire(edit self, effort: Size) {
   @effort += effort
 }
 
-// Returns her chance of holding a move that she's `margin` points stronger than when she's fresh,
-// and tires her by it.
+// For a move that she's `margin` points stronger than when she's fresh.
+pub fn Session.chance_of_holding(self, margin: Int) -> Chance {
+  skills.hold_chance(margin - @fatigue())
+}
+
+// Returns her chance of holding such a move, and tires her by it.
 pub fn Session.try_move(edit self, margin: Int) -> Chance {
-  chance = skills.hold_chance(margin - @fatigue())
+  chance = @chance_of_holding(margin)
   @tire(effort_of_move(margin))
   chance
 }
