@@ -46,7 +46,7 @@ test "no other climber can tell that Ann has been climbing" {
 // Setters are meant to see that someone reached a move, so Ann does the same in both worlds.
 test "not even a setter can tell how strong Ann is" {
   set_time_limit(2m)
-  attempt = each(Outcome.topped, :fell)
+  (attempt, is_returning) = (each(Outcome.topped, :fell), each(true, false))
   two_worlds.run(with_server, worlds => {
     (ann, bo, head) = (sign_up("ann"), new_climber("bo", 400), log_in("head"))
     id = set_climb(head, "Pinch", :pinch, [600])
@@ -56,6 +56,11 @@ test "not even a setter can tell how strong Ann is" {
       () => ann.post("/me/profile", `{"level":637}`),
       () => ann.post("/me/profile", `{"level":480}`),
     )
+
+    if is_returning {
+      expect top(ann, set_climb(head, "Step", :slab, [0]), 1).status() == 201
+      wait(3h)
+    }
 
     expect gym.report(ann, id, 1, attempt.name).status() == 201
   })

@@ -74,8 +74,12 @@ fn check_old_store(head: web.Client) {
   if blank.name != "  " { panic("an old name has changed") }
   check_tally(head, sandbag.id, 3, harder_than_rated: true)
   check_tally(head, suspect.id, 2, harder_than_rated: false)
+
+  // Dee is in her first session, and Cat is past hers.
+  _ = fall(signed_in("dee"), suspect.id, 1)
+  check_tally(head, suspect.id, 3, harder_than_rated: false)
   _ = fall(signed_in("cat"), suspect.id, 1)
-  check_tally(head, suspect.id, 3, harder_than_rated: true)
+  check_tally(head, suspect.id, 4, harder_than_rated: true)
 
   for climb in wall {
     _ = head.request("/climbs/{climb.id}", web.Request { method: "DELETE" })
