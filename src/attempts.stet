@@ -150,6 +150,7 @@ pub fn record(edit climber: Climber, attempt: Attempt, now: Moment) -> List<Chan
   }
 
   claim climber.last_session.moves_held == session_before.moves_held + attempt.held.size
+  claim climber.last_session.is_first == session_before.is_first
 
   claim climber.last_session.attempts_by_climb.size <= session_before.attempts_by_climb.size + 1
   claim climber.last_session.moves_fallen_on.size <= session_before.moves_fallen_on.size + 1

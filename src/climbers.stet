@@ -30,10 +30,10 @@ pub fn Climber.session_at(self, now: Moment) -> Session {
   claim if pause is some(time) and time < 3h {
     identical(result, Session { ..@last_session, pump: result.pump, moves_held: result.moves_held })
   } else {
-    identical(result, Session {})
+    identical(result, Session { is_first: @last_attempt_at is none })
   }
 
-  last_attempt_at = @last_attempt_at else return Session {}
+  last_attempt_at = @last_attempt_at else return Session { is_first: true }
   @last_session.after_break(now - last_attempt_at)
 }
 
@@ -49,6 +49,7 @@ pub fn Climber.can_follow(self, earlier: Climber?, now: Moment) -> Bool {
   (before, after) = (was.session_at(now), @last_session)
   @last_attempt_at == now
     and after.attempts - before.attempts == 1
+    and after.is_first == before.is_first
     and after.attempts <= max_attempts
     and after.attempts_by_climb.size - before.attempts_by_climb.size <= 1
     and after.moves_fallen_on.size - before.moves_fallen_on.size <= 1

@@ -28,6 +28,7 @@ test "without an attempt, only her limits can change" {
     Climber { ..was, skills: Skills(500) },
     Climber { ..was, last_attempt_at: later },
     Climber { ..was, last_session: Session {} },
+    Climber { ..was, last_session: Session { ..was.last_session, is_first: false } },
     Climber { ..was, last_session: Session { ..was.last_session, moves_held: 12 } },
   )
 
@@ -43,6 +44,7 @@ test "an attempt is timed and counted, and lowers an ability only by a fall that
   fall = session.last_fall else panic("she fell")
   last_session = each(
     Session { ..session, attempts: 1 },
+    Session { ..session, is_first: false },
     Session { ..session, attempts_by_climb: Map.of_pairs([("roof", 1)]) },
     Session { ..session, last_fall: none },
     Session { ..session, last_fall: Fall { ..fall, cause: :tiredness } },
@@ -66,4 +68,24 @@ test "a session grows by one climb and one fall at a time, for at most 1,000 att
   }
 
   expect not next.can_follow(was, later)
+}
+
+test "her first session ends as any other does, and she never has another" {
+  new = Climber { skills: Skills(500) }
+  first = after_slip(after_slip(new, "arete", start), "roof", later)
+  expect new.session_at(later).is_first and first.session_at(later + 3h - 1s).is_first
+  expect not first.session_at(later + 3h).is_first
+
+  second = after_slip(first, "roof", later + 3h)
+  expect not second.session_at(each(start, later + 3h, later + 24h)).is_first
+}
+
+test "a record that was saved before sessions were marked as first is past its first" {
+  saved = Climber {
+    skills: Skills(500),
+    last_attempt_at: start,
+    last_session: Session { attempts: 1 },
+  }
+
+  expect not saved.session_at(later).is_first
 }

@@ -30,6 +30,7 @@ pub data Session {
   effort: Size = 0,  // the sum of all that she's done, which no rest takes away
   moves_fallen_on: Set<(Text, Int)> = Set(),  // by climb and move number
   last_fall: Fall? = none,  // unless she has topped a climb since
+  is_first: Bool = false,  // It has her first attempt, so her abilities are still mostly a guess.
 }
 
 pub fn Session.fatigue(self) -> Int {

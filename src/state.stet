@@ -127,6 +127,21 @@ pub State is saved_state.Stored {
       tx.keeps_rule("a climber counts once on each move that she reaches", counted_once)
     proved require kept_counted_once
 
+    is_returning = access.own_record(before.climbers.get(viewer.id()), viewer) is some(climber)
+      and not climber.session_at(tx.now).is_first
+    flags_untouched = tallies.all_changes(before.tallies, (_, old_counts, new_counts) => {
+      (was, now) = (old_counts else [], new_counts else [])
+      every at in 0..now.size {
+        now[at].is_harder_than_rated() == (was.get(at) else empty_tally).is_harder_than_rated()
+      }
+    })
+
+    kept_flags = tx.keeps_rule(
+      "a first session never raises or clears a flag",
+      is_returning or flags_untouched,
+    )
+    proved require kept_flags
+
     // Otherwise she could start afresh, and count again.
     has_left = tx.members.get(tx.user_id) is none
     tx.guard_rule(

@@ -4,6 +4,7 @@ import server/members
 import ./attempts { Attempt }
 import ./climbers { Limits }
 import ./climbs { Move }
+import ./sessions { Session }
 import ./skills { Chance, Skills }
 
 fn ladder() -> Climb {
@@ -14,9 +15,9 @@ fn removed_ladder() -> Climb { Climb { ..ladder(), removed_at: Moment.epoch() } 
 
 fn record_of(owner: Str) -> Private<Climber> { Private(owner, Climber { skills: Skills(400) }) }
 
-// The tally of one climber who fell, and had this chance of holding the move.
-fn one_stop(chance: Chance = 900) -> Tally {
-  var counts: List<Tally> = [empty_tally], progress = Progress {}
+// Adds one climber who fell, and had this chance of holding the move.
+fn one_stop(chance: Chance = 900, earlier: Tally = empty_tally) -> Tally {
+  var counts: List<Tally> = [earlier], progress = Progress {}
   attempt = Attempt.of("ladder", ladder().moves, 1, :fell) else panic("no such move")
   tallies.count_attempt(edit counts, edit progress, attempt, [chance])
   counts[0]
@@ -192,4 +193,28 @@ test "only an attempt changes her abilities or her session" {
   expect broken_by_saving(Climber { skills: Skills(400), limits }) is none
   expect broken_by_saving(Climber { skills: Skills(900) })
     == "only an attempt changes her abilities or her session"
+}
+
+test "only a climber who is past her first session can raise or clear a flag" {
+  two_stops = one_stop(800, one_stop(800))
+  flagged = one_stop(800, two_stops)
+  (was, now) = each((two_stops, flagged), (flagged, one_stop(500, flagged).with_counts(4, 3)))
+  expect was.is_harder_than_rated() != now.is_harder_than_rated()
+
+  pause = each(none, some(3h - 1s), some(3h))
+  ann = Climber {
+    skills: Skills(400),
+    last_attempt_at: pause.map(time => Moment.epoch() - time),
+    last_session: Session { is_first: true },
+  }
+
+  var before = State {}, tx = saved_state.fake_tx("ann", Moment.epoch())
+  before.climbers.insert("ann", Private("ann", ann))
+  before.tallies.insert("ladder", [was])
+  var after = copy before
+  after.tallies.put("ladder", [now])
+  after.progress.put(("ann", "ladder"), Private("ann", Progress { furthest_move: 1 }))
+  saved_state.run_rules(before, after, edit tx)
+  expect tx.broken_rule.map(broken => "{broken.text()}")
+    == if pause == 3h { none } else { some("a first session never raises or clears a flag") }
 }
