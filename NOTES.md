@@ -10,12 +10,6 @@
 - **Should anyone be able to join?** Here they can, and nobody can remove them. Three made-up accounts
   can flag any move. Nothing limits how often a member writes, and one can hold about 50 MB of the
   server's memory for a day with `Idempotency-Key`s. The alternative is for the gym to invite them.
-- **Should new climbers count toward a flag?** Here they do, while their abilities are still guesses
-  that each move shifts a lot, even within one attempt. So honest moves can be flagged on a gym's
-  first wall. With 150 simulated newcomers, that was about 2 of 354, or 10 if each climb had one
-  style, and under 1 on later walls. Judging each move by her ability at the start of the attempt
-  cut the 10 to 7, but missed slightly more of the underrated moves. Leaving newcomers out would
-  delay every flag.
 - **What does the limit on attempts count?** The spec could mean a session or one climb, and all
   attempts or only hard ones. A climber has both limits, every attempt counts, and past a limit
   not even an easy climb is offered. That keeps the spec's promise under each reading.
@@ -41,6 +35,7 @@
 5. A fall that's put down to tiredness never lowers my abilities.
 6. However often I fall off a move, the setters' figures count me once.
 7. Nobody else can see or change my record, and only setters can change the wall.
+8. A report from my first session never raises or clears a flag.
 
 ## Other rules
 - An attempt is recorded even if it goes against the advice or her limits, and any move that she
@@ -56,8 +51,11 @@
 - Of two climbs that suit her equally, the older is offered.
 - A move's tally counts what happened the first time that each climber reached it.
 - A move is flagged once it has stopped at least 3 climbers, and the excess over what was expected
-  is at least 15% of those who reached it and 3 standard deviations.
+  is at least 15% of those who reached it and 3 standard deviations. All three leave out those who
+  first reached it in their first session.
+- A tally that was saved before first sessions were left out keeps its counts and flag, and all of it
+  still counts. A climber whose record had an attempt by then is past her first session.
 - Setters see counts and flags, but no names or abilities. A climber who deletes her account stays in them, and counts again
-  if she rejoins.
+  if she rejoins, starting with another first session.
 - A head setter can't be demoted.
 - A deleted record can stay in the server's files for a day.

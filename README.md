@@ -92,6 +92,12 @@ A move is flagged if it stops more climbers than expected. Nobody's true ability
 
 - Each move is judged by the abilities that she had when that attempt began, less her fatigue at that
   move. Her learning, the cause of her fall and her advice don't use this rule.
+- A move that she first reaches in her first session counts in `climbers` and `stopped`, but has no
+  part in its flag, then or later. That's the session that has her first attempt, and it ends as any
+  other does.
+
+The cost is that **a new gym gets no flags until climbers come back,** and reach moves that they
+didn't in their first session.
 
 ## What's proved
 
@@ -116,6 +122,8 @@ These cover every request that runs to its end, and trust the library's store, r
 - A fall's cause is the one in the table above, for the risks that the coach works out.
 - An attempt can lower only her ability in the style that she fell on, and not if the fall is put
   down to tiredness.
+- For a flag, each move's chance is worked out from her abilities when the attempt began, less her
+  fatigue at that move.
 - A tally is flagged just when it meets the rule in NOTES.md. Showing it beside the right move in
   the setters' report is only tested.
 
@@ -125,6 +133,7 @@ every write.
   setting new limits gives her no attempts back. No session grows past 1,000 attempts.
 - A move's tally gains a climber just when her saved progress first covers that move. No tally is
   erased or lowered, and her progress isn't lowered either.
+- No flag is raised or cleared by a climber who is in her first session.
 - No climb is erased, given other moves or put back, and changing the wall changes no climber's
   record or tally.
 - Only setters change the wall, and a climber's record is changed only for her.
@@ -143,6 +152,8 @@ every write.
   the right `fall` and `session`, and how replies are written as JSON.
 - The formulas for risk, fatigue and learning, what an attempt adds to a tally's expected stops, and
   which of the safe climbs is chosen.
+- That a report from a later session does count toward a flag, and that data which an earlier version
+  saved still opens and counts.
 - That other climbers can't tell that she has climbed, even by a write, and that a setter can't tell
   how strong she is from a move that has stopped fewer than three.
 - That the estimates are any good. Simulated climbers end a season rated within 50 points of the

@@ -11,6 +11,7 @@
 // - A climb is erased, rewritten or put back, or takes what it taught with it. `State.rules`
 //   refuses that too.
 // - A climber counts twice on one move. `State.rules` ties each count to her saved progress.
+// - A report from her first session raises or clears a flag. `State.rules` refuses that.
 // - Someone reads or changes another climber's record. The claim below and `State.rules` stop that,
 //   and src/privacy.stet proves that no GET depends on it.
 // - The setters' report gives an ability away. A `Tally` keeps private what's worked out from one.

@@ -81,7 +81,14 @@ fn Person.follow_coach(edit self, edit rng: random.Rng, edit wall: Wall, visits:
       number = offer.candidate.id.to_int() else panic("a climb is named by its number")
       attempt = @climb(edit rng, number, offer.candidate.climb)
       chances = attempts.record(edit @climber, attempt, now)
-      tallies.count_attempt(edit wall.tallies[number], edit progress[number], attempt, chances)
+      is_first = @climber.last_session.is_first
+      tallies.count_attempt(
+        edit wall.tallies[number],
+        edit progress[number],
+        attempt,
+        chances,
+        is_first,
+      )
       candidates[number].is_topped = progress[number].is_topped
     }
 

@@ -169,7 +169,7 @@ fn save_report(
 
   var progress = access.progress(state, viewer, id), counts = state.tallies_of(id, climb)
   chances = attempts.record(edit climber, attempt, now)
-  tallies.count_attempt(edit counts, edit progress, attempt, chances)
+  tallies.count_attempt(edit counts, edit progress, attempt, chances, climber.last_session.is_first)
   access.save_climber(edit state, viewer, climber)
   access.save_progress(edit state, viewer, id, progress)
   state.tallies.put(id, counts)

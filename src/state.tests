@@ -19,7 +19,7 @@ fn record_of(owner: Str) -> Private<Climber> { Private(owner, Climber { skills: 
 fn one_stop(chance: Chance = 900, earlier: Tally = empty_tally) -> Tally {
   var counts: List<Tally> = [earlier], progress = Progress {}
   attempt = Attempt.of("ladder", ladder().moves, 1, :fell) else panic("no such move")
-  tallies.count_attempt(edit counts, edit progress, attempt, [chance])
+  tallies.count_attempt(edit counts, edit progress, attempt, [chance], is_first_session: false)
   counts[0]
 }
 

@@ -1,18 +1,21 @@
 // How climbers have fared on each move, against what its rating led the coach to expect.
 //
 // A climber counts only the first time that she reaches a move. Otherwise one climber's project
-// would outweigh everyone else's experience of it.
+// would outweigh everyone else's experience of it. If that's in her first session, she has no part
+// in its flag, since her abilities are still mostly a guess.
 import server/store
 import ./attempts { Attempt }
 import ./climbers { Progress }
 import ./skills { Chance, certain }
 
-// The last two fields are worked out from climbers' abilities, so they're private. Anyone who saw
-// one before and after an attempt could work out that climber's ability, however many others it
-// holds.
+// The last two fields leave out newcomers. They're worked out from climbers' abilities, so they're
+// private. Anyone who saw one before and after an attempt could work out that climber's ability,
+// however many others it holds.
 pub type Tally {
   pub climbers: Size = 0,
   pub stopped: Size = 0,
+  newcomers: Size = 0,  // those of `climbers` who were in their first session
+  newcomers_stopped: Size = 0,
   expected_stops: Size = 0,  // in thousandths of a climber
   variance: Size = 0,        // of the number stopped, in millionths
 }
@@ -21,11 +24,17 @@ pub Tally is store.Row, Equal
 
 pub const empty_tally = Tally {}
 
-// Whether nothing that was counted in `earlier` has been taken away.
+// The counts that the flag goes by.
+fn Tally.judged_climbers(self) -> Int { @climbers - @newcomers }
+
+fn Tally.judged_stops(self) -> Int { @stopped - @newcomers_stopped }
+
+// Whether nothing that was counted in `earlier` has been taken away, even just from the flag.
 pub fn Tally.includes(self, earlier: Tally) -> Bool {
-  Tally { climbers, stopped, expected_stops, variance } = earlier  // so that a new field is listed
-  @climbers >= climbers
-    and @stopped >= stopped
+  // This won't compile until a new field is listed.
+  Tally { climbers, stopped, newcomers, newcomers_stopped, expected_stops, variance } = earlier
+  @climbers - climbers >= @newcomers - newcomers >= 0
+    and @stopped - stopped >= @newcomers_stopped - newcomers_stopped >= 0
     and @expected_stops >= expected_stops
     and @variance >= variance
 }
@@ -37,6 +46,7 @@ pub fn count_attempt(
   edit progress: Progress,
   attempt: Attempt,
   chances: [Chance],
+  is_first_session: Bool,
 ) {
   require chances.size == attempt.reached(), chances.size <= tallies.size
 
@@ -54,8 +64,27 @@ pub fn count_attempt(
     }
   }
 
+  // A first session adds nothing to what a flag goes by, and a later one adds all that it counts.
+  claim every at in 0..tallies.size {
+    (was, now) = ((old tallies)[at], tallies[at])
+    if is_first_session {
+      now.judged_climbers() == was.judged_climbers()
+        and now.judged_stops() == was.judged_stops()
+        and now.expected_stops == was.expected_stops
+        and now.variance == was.variance
+    } else {
+      now.newcomers == was.newcomers and now.newcomers_stopped == was.newcomers_stopped
+    }
+  }
+
   for at, chance in chances {
-    if at >= progress.furthest_move { tallies[at].add(chance, is_stop: at == attempt.held.size) }
+    if at < progress.furthest_move { continue }
+    is_stop = at == attempt.held.size
+    if is_first_session {
+      tallies[at].add_newcomer(is_stop)
+    } else {
+      tallies[at].add(chance, is_stop)
+    }
   }
 
   progress.furthest_move = max(progress.furthest_move, chances.size)
@@ -70,6 +99,15 @@ fn Tally.add(edit self, chance: Chance, is_stop: Bool) {
   @variance += chance * (certain - chance)
 }
 
+fn Tally.add_newcomer(edit self, is_stop: Bool) {
+  @climbers += 1
+  @newcomers += 1
+  if is_stop {
+    @stopped += 1
+    @newcomers_stopped += 1
+  }
+}
+
 const fewest_stops = 3
 const least_excess_share = 150  // in thousandths of those who reached the move
 const least_deviations = 3
@@ -80,14 +118,15 @@ pub fn Tally.is_harder_than_rated(self) -> Bool {
   claim if result { @stopped >= 3 and @stopped * 1_000 >= @expected_stops }
 
   // NOTES.md's rule, in thousandths of a climber. It shares no limit with the code.
-  spec extra_stops = @stopped * 1_000 - @expected_stops
+  spec stops = @stopped - @newcomers_stopped
+  spec extra_stops = stops * 1_000 - @expected_stops
   claim result
-    == (@stopped >= 3
-      and extra_stops * 100 >= 15 * 1_000 * @climbers
+    == (stops >= 3
+      and extra_stops * 100 >= 15 * 1_000 * (@climbers - @newcomers)
       and extra_stops >= 3 * @variance.isqrt())
 
-  excess = @stopped * certain - @expected_stops
-  @stopped >= fewest_stops
-    and excess >= least_excess_share * @climbers
+  excess = @judged_stops() * certain - @expected_stops
+  @judged_stops() >= fewest_stops
+    and excess >= least_excess_share * @judged_climbers()
     and excess >= least_deviations * @variance.isqrt()
 }

@@ -6,10 +6,17 @@ fn count(
   edit progress: Progress,
   reached: Int,
   outcome: attempts.Outcome,
+  is_first_session: Bool = false,
 ) {
   moves = List.filled(3, Move { style: :slab, difficulty: 100 })
   attempt = Attempt.of("arete", moves, reached, outcome) else panic("no such move")
-  count_attempt(edit tallies, edit progress, attempt, List.filled(reached, Chance(900)))
+  count_attempt(
+    edit tallies,
+    edit progress,
+    attempt,
+    List.filled(reached, Chance(900)),
+    is_first_session,
+  )
 }
 
 test "a climber counts once on each move that she reaches, however often she tries" {
@@ -21,6 +28,17 @@ test "a climber counts once on each move that she reaches, however often she tri
   count(edit tallies, edit progress, 3, :topped)
   count(edit tallies, edit progress, 3, :fell)
   expect tallies == [held, Tally { ..held, stopped: 1 }, held] and progress.is_topped
+}
+
+test "a move that she reaches in her first session is counted, and nothing is expected of her" {
+  var tallies = List.filled(3, Tally {}), progress = Progress {}
+  count(edit tallies, edit progress, 2, :fell, is_first_session: true)
+  count(edit tallies, edit progress, 3, :topped)
+  expect tallies == [
+    Tally { climbers: 1, newcomers: 1 },
+    Tally { climbers: 1, stopped: 1, newcomers: 1, newcomers_stopped: 1 },
+    Tally { climbers: 1, expected_stops: 100, variance: 90_000 },
+  ]
 }
 
 fn is_flagged(climbers: Int, stopped: Int, chance: Chance) -> Bool {
@@ -45,4 +63,12 @@ test "a tally includes another only if none of its figures is lower" {
   expect was.includes(was) and was.includes(Tally {})
   expect not Tally { ..was, expected_stops: 99 }.includes(was)
   expect not Tally { ..was, variance: 89_999 }.includes(was)
+}
+
+test "a tally can gain a newcomer, but nobody who's in it can become one or stop being one" {
+  was = Tally { climbers: 2, stopped: 2, newcomers: 1, newcomers_stopped: 1 }
+  expect Tally { climbers: 3, stopped: 3, newcomers: 2, newcomers_stopped: 2 }.includes(was)
+  number = each(0, 2)
+  expect not Tally { ..was, newcomers: number }.includes(was)
+  expect not Tally { ..was, newcomers_stopped: number }.includes(was)
 }
