@@ -114,6 +114,11 @@ pub fn record(edit climber: Climber, attempt: Attempt, now: Moment) -> List<Chan
     }
   }
 
+  // A slip costs her 30 points at most, even counting what the moves below it had gained her.
+  claim if climber.last_session.last_fall is some(fall) and fall.cause is :slip {
+    after_holding(before, attempt.held).margin(fall.move) - climber.skills.margin(fall.move) <= 30
+  }
+
   // The fall that's kept is this one, and its cause is worked out from what really happened.
   claim match attempt.fell_on {
     none => climber.last_session.last_fall is none

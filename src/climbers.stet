@@ -55,10 +55,11 @@ pub fn Climber.can_follow(self, earlier: Climber?, now: Moment) -> Bool {
     and after.moves_fallen_on.size - before.moves_fallen_on.size <= 1
     and before.attempts_by_climb.all((id, count) => after.attempts_on(id) >= count)
     and Style.all.all(style => {
-      @skills.of(style).ability >= was.skills.of(style).ability
+      loss = was.skills.of(style).ability - @skills.of(style).ability
+      loss <= 0
         or (after.last_fall is some(fall)
           and fall.move.style == style
-          and fall.cause is not :tiredness)
+          and (fall.cause is :technique or (fall.cause is :slip and loss <= 30)))
     })
 }
 

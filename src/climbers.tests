@@ -1,6 +1,6 @@
 import ./attempts { Attempt }
 import ./climbs { Move }
-import ./falls { Fall }
+import ./falls { Cause, Fall }
 
 const start = Moment.epoch()
 const later = start + 10m
@@ -88,4 +88,16 @@ test "a record that was saved before sessions were marked as first is past its f
   }
 
   expect not saved.session_at(later).is_first
+}
+
+test "only a fall from technique can cost her more than 30 points" {
+  was = Climber { skills: Skills(500) }
+  var next = after_slip(was, "arete", start)
+  fall = next.last_session.last_fall else panic("she fell")
+  (loss, cause) = (each(30, 31), each(Cause.slip, :technique))
+  next.last_session.last_fall = Fall { ..fall, cause }
+  next.skills = Skills(500)
+  next.skills.learn_from_fall(fall.move, loss * 1_000 / 120)
+  expect next.skills.of(:crimp).ability == 500 - loss
+  expect next.can_follow(was, start) == (loss == 30 or cause is :technique)
 }
