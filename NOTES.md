@@ -18,10 +18,6 @@
   guesses that a coach should look over. A move of 100 or less is never hard, so a cold climber of
   level 0 may be offered one that she'd hold only 7% of the time. Without that exception, nobody
   below 150 would be offered a warm-up.
-- **Should fatigue excuse a fall that was unlikely even so?** Here it has to add 15 percentage points
-  to her risk, as well as double it. So a fall whose risk went from 1.5% to 4% is a slip, and can cost
-  a new climber over a grade in that style. If doubling were enough, the simulated climbers who cut
-  their rests short would be rated about 60 points from the truth, and not 36.
 - **May the only head setter delete her account?** Here she may, and nobody can appoint setters until
   the server is started with a new `ADMIN_NAME`. The alternative is to refuse her.
 - **Can one move have several styles?** Here it has one, the style that decides it, so that a fall
@@ -36,6 +32,7 @@
 6. However often I fall off a move, the setters' figures count me once.
 7. Nobody else can see or change my record, and only setters can change the wall.
 8. A report from my first session never raises or clears a flag.
+9. A slip never costs me more than 30 points.
 
 ## Other rules
 - An attempt is recorded even if it goes against the advice or her limits, and any move that she

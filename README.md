@@ -68,7 +68,8 @@ first line that fits decides:
 
 So a risk that goes from 10% to 25% is tiredness, and one that goes from 1.5% to 4% is a slip.
 Tiredness lowers no ability. The other two lower her ability in that move's style, and by more the
-likelier she was to hold it. She's rested when the fatigue that a rest takes away is 10 or less.
+likelier she was to hold it, but a slip costs 30 points at most. She's rested when the fatigue that a
+rest takes away is 10 or less.
 
 Advice has an `action` and a `reason`. A retry or a climb also has the `climb` and her `top_percent`.
 
@@ -121,7 +122,7 @@ These cover every request that runs to its end, and trust the library's store, r
 - The moves above a fall have no effect on her record, and their tallies don't change.
 - A fall's cause is the one in the table above, for the risks that the coach works out.
 - An attempt can lower only her ability in the style that she fell on, and not if the fall is put
-  down to tiredness.
+  down to tiredness. A slip lowers it by 30 points at most.
 - For a flag, each move's chance is worked out from her abilities when the attempt began, less her
   fatigue at that move.
 - A tally is flagged just when it meets the rule in NOTES.md. Showing it beside the right move in

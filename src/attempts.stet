@@ -114,9 +114,11 @@ pub fn record(edit climber: Climber, attempt: Attempt, now: Moment) -> List<Chan
     }
   }
 
-  // A slip costs her 30 points at most, even counting what the moves below it had gained her.
+  // A slip costs her 30 points at most, with or without what the moves below it had gained her.
   claim if climber.last_session.last_fall is some(fall) and fall.cause is :slip {
-    after_holding(before, attempt.held).margin(fall.move) - climber.skills.margin(fall.move) <= 30
+    margin = climber.skills.margin(fall.move)
+    before.margin(fall.move) - margin <= 30
+      and after_holding(before, attempt.held).margin(fall.move) - margin <= 30
   }
 
   // The fall that's kept is this one, and its cause is worked out from what really happened.
@@ -185,7 +187,8 @@ pub fn record(edit climber: Climber, attempt: Attempt, now: Moment) -> List<Chan
 
     match cause {
       :tiredness => session.tire(unseen_fatigue)
-      :technique | :slip => climber.skills.learn_from_fall(move, tired_chance)
+      :technique => climber.skills.learn_from_fall(move, tired_chance)
+      :slip => climber.skills.learn_from_slip(move, tired_chance)
     }
 
     session.moves_fallen_on.add((climb_id, move_number))

@@ -28,7 +28,7 @@ test "the same fall costs a fresh climber ability, and a tired one none" {
   var fresh = tired_climber(0), tired = tired_climber(80)
   expect fall_off(edit fresh, [crimp(450)], 1, 0s) == :slip
   expect fall_off(edit tired, [crimp(450)], 1, 0s) == :tiredness
-  expect fresh.skills.of(:crimp).ability == 407 and tired.skills.of(:crimp).ability == 500
+  expect fresh.skills.of(:crimp).ability == 470 and tired.skills.of(:crimp).ability == 500
   expect fresh.last_session.pump == 9 and tired.last_session.pump == 109
 }
 
@@ -44,7 +44,7 @@ test "fatigue that doubles a tiny risk is no excuse, and the slip costs no more 
   var tired = Climber { skills: Skills(600) }, fresh = Climber { skills: Skills(600) }
   expect fall_off(edit tired, List.filled(10, slab(500)) + [crimp(430)], 11, 0s) == :slip
   expect fall_off(edit fresh, [crimp(430)], 1, 0s) == :slip
-  expect tired.skills.of(:crimp).ability == 485 and fresh.skills.of(:crimp).ability == 482
+  expect tired.skills.of(:crimp).ability == 570 and fresh.skills.of(:crimp).ability == 570
 }
 
 test "topping a climb leaves no fall to work on" {

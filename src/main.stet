@@ -4,7 +4,8 @@
 // - A fall teaches something about the moves above it. An `Attempt` doesn't hold them.
 // - A climb is offered that's been removed, is hard for a cold climber or is past her limits.
 //   A route can get an offer only from `advice_response.current`, which claims that none is.
-// - A fall from tiredness lowers an ability. `attempts.record` claims that it doesn't.
+// - A fall from tiredness lowers an ability, or a slip lowers one by over 30 points.
+//   `attempts.record` claims that neither does, and `State.rules` refuses both.
 // - Her abilities, warm-up or count of attempts change without an attempt, or her session grows
 //   without end. `State.rules` refuses both.
 // - Someone who isn't a setter changes the wall. `State.rules` refuses that, whichever route tries.

@@ -135,15 +135,22 @@ test "a climber who cuts her rests short isn't taken to have weak technique" {
   expect ended.mean_error() <= 50 and ended.weaknesses_found() >= 38
 }
 
-// The coach sends few climbers to the hardest and easiest climbs, so those can go unnoticed.
+// The coach sends few climbers to the hardest and easiest climbs, so those can go unnoticed. About
+// one season in fifteen finds only two of its six, so the half is taken over ten seasons.
 test "it flags at least half of the sandbagged moves, and hardly any of the other 354" {
-  var sandbagged = 0, honest = 0
-  for number, counts in season(each(1..=3)).last_wall.tallies {
-    for at, tally in counts {
-      if not tally.is_harder_than_rated() { continue }
-      if is_sandbagged(number, at) { sandbagged += 1 } else { honest += 1 }
+  var found = 0
+  for seed in 1..=10 {
+    var sandbagged = 0, honest = 0
+    for number, counts in season(seed).last_wall.tallies {
+      for at, tally in counts {
+        if not tally.is_harder_than_rated() { continue }
+        if is_sandbagged(number, at) { sandbagged += 1 } else { honest += 1 }
+      }
     }
+
+    expect sandbagged >= 2 and honest <= 3
+    found += sandbagged
   }
 
-  expect sandbagged >= 3 and honest <= 3
+  expect found >= 30
 }

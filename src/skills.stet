@@ -75,3 +75,13 @@ pub fn Skills.learn_from_fall(edit self, move: Move, chance: Chance) {
   ability = max(skill.ability - skill.step(chance), 0)
   @learned[move.style] = Skill { ability, falls: skill.falls + 1 }
 }
+
+const max_slip_loss = 30
+
+// A slip is the most surprising fall, but anyone can slip, so it mustn't cost her much.
+pub fn Skills.learn_from_slip(edit self, move: Move, chance: Chance) {
+  lowest = @of(move.style).ability - max_slip_loss
+  @learn_from_fall(move, chance)
+  skill = @of(move.style)
+  @learned[move.style] = Skill { ..skill, ability: max(skill.ability, lowest) }
+}

@@ -33,6 +33,21 @@ test "each fall makes the estimate steadier, but it never stops moving" {
   expect drops == [120, 105, 90, 75, 60, 45, 30, 30, 30]
 }
 
+test "a slip costs what another fall would or 30 points, whichever is less, and counts as a fall" {
+  for (skill, chance, ability) in [
+    (Skill { ability: 600 }, 998, 570),
+    (Skill { ability: 600, falls: 5 }, 750, 570),
+    (Skill { ability: 600, falls: 5 }, 640, 571),
+    (Skill { ability: 600, falls: 6 }, 800, 576),
+    (Skill { ability: 20 }, 998, 0),
+  ] {
+    var skills = Skills(400)
+    skills.learned[:crimp] = skill
+    skills.learn_from_slip(crimp(0), chance)
+    expect skills.of(:crimp) == Skill { ability, falls: skill.falls + 1 }
+  }
+}
+
 test "an ability stays on the scale" {
   var strong = Skills(2_000), weak = Skills(0)
   strong.learn_from_hold(crimp(2_000))
