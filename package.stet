@@ -8,6 +8,9 @@ limits src/main.stet
   may edit ($DATA or data) including $MORE_DATA
   // That would let a route out of the proofs of `State.rules`.
   nobody may use saved_state.Tx.skip_proof
+  // These could take away the last head setter, in ways that `State.rules` doesn't see.
+  nobody may use members.delete_account, members.disable
+  only src/accounts may use members.allowed_by_app
   // A route that read the clock itself could do so before it read the data.
   only src/present, test/, deps/server may use Clock.now
   // Routes call `advice_response.current`, so that they can't work out advice inside a change.

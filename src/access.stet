@@ -17,10 +17,20 @@ pub type HeadSetter = verbs.HasRole<Text, head_setter_role>
 
 // A head setter can't be demoted, or the gym could be left with nobody to appoint setters.
 pub fn check_not_head_setter(member: members.Member) {
-  if member.role >= head_setter_role {
+  if is_head_setter(member) {
     fail error.forbidden("A head setter's role can't be changed.", code: "head_setter")
   }
 }
+
+// Whether a change has cost the gym its last head setter, by removing or demoting the one who is
+// making it. Only then does it look through the members.
+pub fn loses_last_head_setter(tx: Tx) -> Bool {
+  if tx.role < head_setter_role { return false }
+  if tx.members.get(tx.user_id) is some(her) and is_head_setter(her) { return false }
+  not tx.members.list().items.any(member => is_head_setter(member))
+}
+
+fn is_head_setter(member: members.Member) -> Bool { member.role >= head_setter_role }
 
 // Who is asking. The field is private, so that handlers can't read a row themselves.
 pub check Viewer { reader: Reader }

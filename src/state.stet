@@ -150,6 +150,8 @@ pub State is saved_state.Stored {
         and progress.all_changes(before.progress, (_, _, row) => row is not none or has_left),
     )
 
+    tx.guard_rule("the gym keeps a head setter", not access.loses_last_head_setter(tx))
+
     // Choosing a climb looks at the whole wall, so its size is limited.
     tx.guard_rule(
       "the wall has at most 1,000 climbs",

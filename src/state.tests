@@ -218,3 +218,25 @@ test "only a climber who is past her first session can raise or clear a flag" {
   expect tx.broken_rule.map(broken => "{broken.text()}")
     == if pause == 3h { none } else { some("a first session never raises or clears a flag") }
 }
+
+test "a head setter can be removed or demoted only while the gym has another" {
+  var joining = saved_state.fake_tx("", Moment.epoch()), ids = List<Text>()
+  other_role = each(0, 1, 2)
+  for (name, role) in [("head", 2), ("other", other_role)] {
+    id = members.add_account(edit joining, name, members.no_password(), database).id
+    members.set_role(edit joining, id, role, members.allowed_by_app(), database)
+    ids.push(id)
+  }
+
+  var tx = saved_state.fake_tx(ids[0], Moment.epoch(), 2)
+  tx.members = joining.members
+  if each(true, false) {
+    members.remove_account(edit tx, ids[0], members.allowed_by_app(), database)
+  } else {
+    members.set_role(edit tx, ids[0], 1, members.allowed_by_app(), database)
+  }
+
+  saved_state.run_rules(State {}, State {}, edit tx)
+  expect tx.broken_rule.map(broken => "{broken.text()}")
+    == if other_role == 2 { none } else { some("the gym keeps a head setter") }
+}
