@@ -18,8 +18,6 @@
   guesses that a coach should look over. A move of 100 or less is never hard, so a cold climber of
   level 0 may be offered one that she'd hold only 7% of the time. Without that exception, nobody
   below 150 would be offered a warm-up.
-- **May the only head setter delete her account?** Here she may, and nobody can appoint setters until
-  the server is started with a new `ADMIN_NAME`. The alternative is to refuse her.
 - **Can one move have several styles?** Here it has one, the style that decides it, so that a fall
   points at one weakness.
 
@@ -33,6 +31,7 @@
 7. Nobody else can see or change my record, and only setters can change the wall.
 8. A report from my first session never raises or clears a flag.
 9. A slip never costs me more than 30 points.
+10. The gym never loses its last head setter.
 
 ## Other rules
 - An attempt is recorded even if it goes against the advice or her limits, and any move that she

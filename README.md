@@ -26,12 +26,16 @@ The two `ADMIN_` settings create the head setter. Then, in another shell:
     api $ann /climbs/$climb/attempts --json '{"reached": 2, "outcome": "fell"}'
     api $head /reports/$climb
 
+**To add another head setter,** restart the server with a new `ADMIN_NAME` and her `ADMIN_PASSWORD`.
+The name mustn't be a member's, or one that `ADMIN_NAME` has had before. The earlier head setters
+stay, and each may delete her account while the gym has another.
+
 ## Routes
 
 | Route | Who | What it does |
 |-|-|-|
 | `POST /join`, `POST /login` | Anyone | Takes `name` and `password`, and returns her `id` and a bearer `token` |
-| `POST /logout`, `DELETE /me` | Member | Signs out, or deletes her account and record. That takes her `password`, unless she has just logged in |
+| `POST /logout`, `DELETE /me` | Member | Signs out, or deletes her account and record. That takes her `password`, unless she has just logged in. The only head setter gets 409 `last_head_setter` |
 | `POST /me/profile` | Member | Starts her record from her own guess at her `level`, with optional `limits` |
 | `GET /me/profile` | Member | Her abilities and limits |
 | `PUT /me/limits` | Member | Sets her attempts `per_session` and `per_climb`, each 1 to 1,000. They start at 25 and 4 |
@@ -167,5 +171,7 @@ every write.
 ## What's checked at run time
 
 - The wall has at most 1,000 climbs.
+- No change that a head setter makes leaves the gym without one. That nobody else can remove or demote
+  her is only tested.
 - A climber's record and progress are erased only with her account, so she can't start afresh and
   count twice.

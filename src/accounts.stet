@@ -38,7 +38,15 @@ fn log_out(caller: SignedIn<Text>, request: Request) -> Response {
 // Ten minutes after logging in, a member has to send their password to do this.
 fn leave(caller: SignedIn<Text>, request: Request) -> Response {
   password = account.password_if_sent(request)
-  members.delete_account(request, caller, password, database, password_grace: 600s)
+  members.confirm_caller(request, caller, password, database, grace: 600s)
+  database.write(request, caller, (_, tx) => {
+    members.remove_account(edit tx, caller.id, members.as_self(), database)
+    if access.loses_last_head_setter(tx) {
+      fail error.conflict("The gym needs another head setter first.", code: "last_head_setter")
+    }
+
+    http.empty(204)
+  })
 }
 
 fn appoint_setter(head: HeadSetter, request: Request, id: Str) -> Response {

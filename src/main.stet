@@ -15,6 +15,8 @@
 // - A report from her first session raises or clears a flag. `State.rules` refuses that.
 // - Someone reads or changes another climber's record. The claim below and `State.rules` stop that,
 //   and src/privacy.stet proves that no GET depends on it.
+// - The gym loses its last head setter. `State.rules` refuses that, and package.stet rules out the
+//   library's ways round it.
 // - The setters' report gives an ability away. A `Tally` keeps private what's worked out from one.
 
 import cores
