@@ -31,6 +31,23 @@ test "a climb needs a name and 1 to 40 moves, each with a known style and diffic
   })
 }
 
+test "a blank name is refused, and any other is kept as it was sent" {
+  with_server(() => {
+    head = log_in("head")
+    for name in ["  ", "\t\n", "\r\n", "\u{a0}\u{2028}", "\u{200b}", " ".repeat(200), ""] {
+      refused = head.post("/climbs", climb_json(name, :slab, [100]))
+      expect refused.status() == 400 and refused.text_at("field") == "name"
+    }
+
+    expect head.get("/climbs").int_at("climbs.size") == 0
+    for name in [" Green arete ", "\t?\n", "岩"] {
+      added = head.post("/climbs", climb_json(name, :slab, [100]))
+      expect added.status() == 201
+      expect head.get("/climbs/{added.text_at("id")}").text_at("name") == name
+    }
+  })
+}
+
 test "a removed climb leaves the wall, and can still be looked up" {
   with_server(() => {
     (head, ann) = (log_in("head"), sign_up("ann"))
