@@ -88,6 +88,11 @@ pub State is saved_state.Stored {
       tx.keeps_rule("a climb is never erased, given other moves or put back", only_removed)
     proved require kept_only_removed
 
+    // A blank name that's already saved can stay.
+    named = climbs.all_new_values(before.climbs, climb => climb.name, name => not name.is_blank())
+    kept_named = tx.keeps_rule("a climb is never given a blank name", named)
+    proved require kept_named
+
     lessons_untouched = climbs.all_changes(before.climbs, (_, _, _) => false)
       or (climbers.all_changes(before.climbers, (_, _, _) => false)
         and progress.all_changes(before.progress, (_, _, _) => false)

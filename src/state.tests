@@ -60,6 +60,12 @@ test "a climb can be removed, but not erased, given other moves or put back" {
   expect broken_rule("sam", 1, state => state.climbs.put("gone", ladder())) == rule
 }
 
+test "a climb is never given a blank name" {
+  (id, blank) = (each("new", "ladder"), Climb { ..ladder(), name: " \t" })
+  expect broken_rule("sam", 1, state => state.climbs.put(id, blank))
+    == "a climb is never given a blank name"
+}
+
 fn add_climbs(edit state: State, count: Int) {
   for number in 0..count { state.climbs.insert("{number}", ladder()) }
 }
