@@ -39,6 +39,8 @@
 - A session takes 1,000 reports, and then refuses them with 409 `session_full` until it ends.
 - An attempt is timed from when it's reported, so she should report each one as she comes off.
 - A removed climb takes reports for another hour, and then refuses them with 409.
+- A blank name gets 400 for `name`. Unicode's other spaces and line breaks count as blank, even
+  those with no width. Any other name is kept as sent, and so is a blank one that's already saved.
 - A climb can't be edited. To change a rating, remove the climb and add it again.
 - Her starting level is given once, and is trusted until her results correct it. New limits apply
   at once, even in the middle of a session.

@@ -43,7 +43,7 @@ stay, and each may delete her account while the gym has another.
 | `GET /me/next` | Member | What to do next |
 | `POST /climbs/:id/attempts` | Member | Takes `reached`, the last move that she tried (from 1), and an `outcome` of `fell` or `topped`. Returns the `fall`, her `session` and what's `next` |
 | `GET /climbs`, `GET /climbs/:id` | Member | The wall, or any one climb |
-| `POST /climbs` | Setter | Adds a climb with a `name` of up to 200 bytes and 1 to 40 `moves`. The wall holds 1,000 |
+| `POST /climbs` | Setter | Adds a climb with a `name` of up to 200 bytes that isn't blank, and 1 to 40 `moves`. The wall holds 1,000 |
 | `DELETE /climbs/:id` | Setter | Takes a climb off the wall |
 | `GET /reports` | Setter | The moves that are harder than they're rated, by climb |
 | `GET /reports/:id` | Setter | For each move of a climb, how many `climbers` reached it, how many it `stopped`, and whether it's `harder_than_rated` |
@@ -141,6 +141,7 @@ every write.
 - No flag is raised or cleared by a climber who is in her first session.
 - No climb is erased, given other moves or put back, and changing the wall changes no climber's
   record or tally.
+- No climb is given a blank name.
 - Only setters change the wall, and a climber's record is changed only for her.
 
 **Privacy**

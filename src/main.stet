@@ -10,7 +10,7 @@
 //   without end. `State.rules` refuses both.
 // - Someone who isn't a setter changes the wall. `State.rules` refuses that, whichever route tries.
 // - A climb is erased, rewritten or put back, or takes what it taught with it. `State.rules`
-//   refuses that too.
+//   refuses that too, and a blank name.
 // - A climber counts twice on one move. `State.rules` ties each count to her saved progress.
 // - A report from her first session raises or clears a flag. `State.rules` refuses that.
 // - Someone reads or changes another climber's record. The claim below and `State.rules` stop that,

@@ -20,7 +20,10 @@ fn describe(id: Str, climb: Climb) -> ClimbResponse {
   ClimbResponse { id, name: climb.name, moves: climb.moves, removed_at: climb.removed_at }
 }
 
-data NewClimb is Json { name: Name, moves: Moves }
+// A stored `Name` may be blank, since an earlier version allowed that.
+type NewName = Name where not it.is_blank(), "can't be blank"
+
+data NewClimb is Json { name: NewName, moves: Moves }
 
 fn add_climb(setter: Setter, request: Request, new: NewClimb) -> Response {
   database.write(request, setter, (state, tx) => {
