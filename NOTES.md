@@ -1,25 +1,7 @@
 # Notes
 
 ## Open questions
-- **How much may the setters' report tell about one climber?** Rule 7 and the report pull against each
-  other. The report leaves out how many stops were expected, since that gives her ability away. Two
-  things remain. A setter who watches the counts can see that someone has just reached a move or
-  fallen off it. And once a move has stopped three climbers, its flag depends on their abilities, so a
-  setter who makes up accounts could use it to narrow down a real climber's. Ending those would take a
-  report that's delayed, and accounts that the gym vouches for.
-- **Should anyone be able to join?** Here they can, and nobody can remove them. Three made-up accounts
-  can flag any move. Nothing limits how often a member writes, and one can hold about 50 MB of the
-  server's memory for a day with `Idempotency-Key`s. The alternative is for the gym to invite them.
-- **What does the limit on attempts count?** The spec could mean a session or one climb, and all
-  attempts or only hard ones. A climber has both limits, every attempt counts, and past a limit
-  not even an easy climb is offered. That keeps the spec's promise under each reading.
-- **What is a hard climb, and when is a warm-up complete?** The spec doesn't say. Hard is measured
-  against the climber's own abilities, and a warm-up is a number of moves held. The numbers are
-  guesses that a coach should look over. A move of 100 or less is never hard, so a cold climber of
-  level 0 may be offered one that she'd hold only 7% of the time. Without that exception, nobody
-  below 150 would be offered a warm-up.
-- **Can one move have several styles?** Here it has one, the style that decides it, so that a fall
-  points at one weakness.
+None.
 
 ## Rules that must always hold
 1. A fall says nothing about the moves above it, either about me or about those moves.
@@ -34,6 +16,18 @@
 10. The gym never loses its last head setter.
 
 ## Other rules
+The owner has decided these:
+- Anyone may join, and writes have no rate limit.
+- The setters' report may show counts at once, and flags that depend on abilities. It never shows a
+  climber's name, an ability or an exact figure that's worked out from one. So rule 7 allows that a
+  setter who watches the counts can see that someone has just reached a move or fallen off it.
+- A climber has two limits on attempts, one for the session and one for each climb. Every attempt
+  counts, and past a limit not even an easy climb is offered.
+- Hard is measured against her own ability. A move of 100 or less is never hard, even for a cold
+  climber of level 0.
+- A move has one style, the one that decides it.
+
+The rest:
 - An attempt is recorded even if it goes against the advice or her limits, and any move that she
   holds counts toward the warm-up, even on a hard climb that she chose herself.
 - A session takes 1,000 reports, and then refuses them with 409 `session_full` until it ends.
@@ -53,7 +47,7 @@
   first reached it in their first session.
 - A tally that was saved before first sessions were left out keeps its counts and flag, and all of it
   still counts. A climber whose record had an attempt by then is past her first session.
-- Setters see counts and flags, but no names or abilities. A climber who deletes her account stays in them, and counts again
-  if she rejoins, starting with another first session.
+- A climber who deletes her account stays in the counts and flags. If she rejoins, she counts again,
+  and has another first session.
 - A head setter can't be demoted.
 - A deleted record can stay in the server's files for a day.

@@ -30,6 +30,15 @@ The two `ADMIN_` settings create the head setter. Then, in another shell:
 The name mustn't be a member's, or one that `ADMIN_NAME` has had before. The earlier head setters
 stay, and each may delete her account while the gym has another.
 
+**The service is meant for a gym's own network.** Anyone who can reach it may join, nobody else can
+remove her, and writes have no rate limit. So made-up accounts can do harm:
+
+- They can pad a move's counts at once. Past their first session, which takes one report and three
+  hours, three of them can flag an easy move that few have tried, and more can raise or clear others.
+- A setter can use them to narrow down a real climber's ability, by watching when a flag changes.
+- They can fill the disk, and each can hold about 50 MB of the server's memory for a day with
+  `Idempotency-Key`s.
+
 ## Routes
 
 | Route | Who | What it does |
@@ -127,8 +136,8 @@ These cover every request that runs to its end, and trust the library's store, r
 - A fall's cause is the one in the table above, for the risks that the coach works out.
 - An attempt can lower only her ability in the style that she fell on, and not if the fall is put
   down to tiredness. A slip lowers it by 30 points at most.
-- For a flag, each move's chance is worked out from her abilities when the attempt began, less her
-  fatigue at that move.
+- The chance that's worked out for each move's flag goes by her abilities when the attempt began, less
+  her fatigue at that move. Adding it to the tally is only tested.
 - A tally is flagged just when it meets the rule in NOTES.md. Showing it beside the right move in
   the setters' report is only tested.
 
@@ -149,8 +158,8 @@ every write.
   anyone else's reply to a GET, even a setter's, or to a refusal. That covers the routes listed in
   src/privacy.stet, which are all of today's, and says nothing of timing.
 - That proof stops at the tallies, which her attempts do change. Setters see a tally's two counts and
-  its flag, and the figures that come from abilities are private to src/tallies.stet. NOTES.md says
-  what a setter could still learn.
+  its flag, and the figures that come from abilities are private to src/tallies.stet. A setter can
+  still learn something from watching the counts, or with made-up accounts.
 
 ## What's only tested
 
