@@ -14,6 +14,9 @@ None.
 8. A report from my first session never raises or clears a flag.
 9. A slip never costs me more than 30 points.
 10. The gym never loses its last head setter.
+11. I'm never offered a climb that I'm passing on, any move in a sore style, or a hard move in an
+    easing one.
+12. A fall in a sore style never lowers my abilities, and never raises or clears that move's flag.
 
 ## Other rules
 The owner has decided these:
@@ -26,6 +29,8 @@ The owner has decided these:
 - Hard is measured against her own ability. A move of 100 or less is never hard, even for a cold
   climber of level 0.
 - A move has one style, the one that decides it.
+- Her passes and her sore or easing styles are part of her record, so rule 7 covers them. Setting or
+  lifting one isn't an attempt, and never starts or prolongs a session.
 
 The rest:
 - An attempt is recorded even if it goes against the advice or her limits, and any move that she
@@ -40,11 +45,18 @@ The rest:
   at once, even in the middle of a session.
 - If the server's clock goes back past her last attempt, she's taken to be cold, and no rest counts
   until it catches up or she reports again.
+- Passes and sore styles go by that clock too, so setting it back makes them last longer, and can
+  bring back one whose time had run out. One that was lifted, or ended by 12 moves, stays ended.
+- A pass that's sent again starts its time afresh. A repeat under the same `Idempotency-Key` doesn't,
+  for a pass or a sore style, and gets the lists as they are now.
+- A removed climb can't be passed on, even in the hour when it still takes reports.
+- Every move that she holds in an easing style counts toward its 12, even a hard one, one below a
+  fall, or one that she has held before.
 - Of two climbs that suit her equally, the older is offered.
 - A move's tally counts what happened the first time that each climber reached it.
 - A move is flagged once it has stopped at least 3 climbers, and the excess over what was expected
   is at least 15% of those who reached it and 3 standard deviations. All three leave out those who
-  first reached it in their first session.
+  first reached it in their first session, or while its style was sore for them.
 - A tally that was saved before first sessions were left out keeps its counts and flag, and all of it
   still counts. A climber whose record had an attempt by then is past her first session.
 - A climber who deletes her account stays in the counts and flags. If she rejoins, she counts again,
