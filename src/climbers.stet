@@ -1,6 +1,7 @@
 // All that the coach knows about one climber.
 import json { Json }
 import ./climbs { Style }
+import ./passes { Pass }
 import ./sessions { Session }
 import ./skills { Skills }
 
@@ -63,5 +64,5 @@ pub fn Climber.can_follow(self, earlier: Climber?, now: Moment) -> Bool {
     })
 }
 
-// How far she has ever got on one climb.
-pub data Progress { furthest_move: Size = 0, is_topped: Bool = false }
+// How far she has ever got on one climb, and her pass on it, which may have run out.
+pub data Progress { furthest_move: Size = 0, is_topped: Bool = false, pass: Pass? = none }

@@ -56,3 +56,7 @@ pub fn report(climber: TestClient, climb_id: Str, reached: Int, outcome: Str) ->
   body = json.object().put("reached", reached).put("outcome", outcome).finish()
   climber.post("/climbs/{climb_id}/attempts", body)
 }
+
+pub fn pass_on(climber: TestClient, climb_id: Str, reason: Str) -> Reply {
+  climber.put("/me/passes/{climb_id}", json.object().put("reason", reason).finish())
+}

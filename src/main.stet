@@ -31,6 +31,7 @@ import server/saved_state
 import ./access
 import ./accounts
 import ./advice_response
+import ./avoiding_routes
 import ./climber_routes
 import ./coach
 import ./privacy
@@ -48,6 +49,7 @@ claim never uses coach.advise except [advice_response.for_viewer]
 
 fn add_routes(edit router: http.Router<Text>) {
   accounts.add_routes(edit router)
+  avoiding_routes.add_routes(edit router)
   climber_routes.add_routes(edit router)
   report_routes.add_routes(edit router)
   session_routes.add_routes(edit router)

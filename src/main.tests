@@ -5,14 +5,16 @@ import server/request_search
 import server/scenarios { Reply, TestClient, anonymous, day, stored_rows, wait }
 import server/two_worlds
 import ./attempts { Outcome }
-import ./gym { fall, log_in, new_climber, set_climb, sign_up, top, with_server }
+import ./gym { fall, log_in, new_climber, pass_on, set_climb, sign_up, top, with_server }
 
 with scenarios
 
 // The tests that take this find each route by themselves.
 fn set_up_customer(name: Str) -> Customer {
   (owner, spare, head) = (new_climber(name, 400), log_in(name), log_in("head"))
-  _ = fall(owner, set_climb(head, "Ladder", :crimp, [100, 400]), 2)
+  ladder = set_climb(head, "Ladder", :crimp, [100, 400])
+  _ = fall(owner, ladder, 2)
+  _ = pass_on(owner, ladder, "not_today")
   Customer {
     people: [owner],
     staff: [head],
@@ -27,6 +29,8 @@ test "each route keeps climbers apart" {
     :shared("GET /climbs"),
     :shared("GET /climbs/:id"),
     :shared_input("POST /climbs/:id/attempts", "id"),
+    :shared_input("PUT /me/passes/:id", "id"),
+    :shared_input("DELETE /me/passes/:id", "id"),
   ])
 }
 

@@ -4,6 +4,7 @@ import error
 import server/private_rows { Private }
 import ./access { Viewer }
 import ./advice_response { AdviceResponse }
+import ./avoiding_routes { AvoidingResponse }
 import ./climber_routes { ProfileResponse }
 import ./climbers { Climber, Progress }
 import ./report_routes { ClimbReport, ReportsResponse }
@@ -16,6 +17,7 @@ pub type Get =
   | profile
   | session(Moment)
   | next(Moment)
+  | avoiding(Moment)
   | climbs(ClimbsWanted)
   | climb(Text)
   | reports(ClimbsWanted)
@@ -25,6 +27,7 @@ type Reply =
   | profile(ProfileResponse)
   | session(SessionResponse)
   | next(AdviceResponse)
+  | avoiding(AvoidingResponse)
   | climbs(ClimbsResponse)
   | climb(ClimbResponse)
   | reports(ReportsResponse)
@@ -36,6 +39,7 @@ fn reply_to(state: State, viewer: Viewer, get: Get) -> Reply {
     :profile => :profile(climber_routes.profile_of(state, viewer))
     :session(now) => :session(session_routes.session_of(state, viewer, now))
     :next(now) => :next(advice_response.for_viewer(state, viewer, now))
+    :avoiding(now) => :avoiding(avoiding_routes.avoiding_of(state, viewer, now))
     :climbs(wanted) => :climbs(wall_routes.climbs_page(state, wanted))
     :climb(id) => :climb(wall_routes.one_climb(state, id))
     :reports(wanted) => :reports(report_routes.reports_page(state, wanted))

@@ -1,0 +1,90 @@
+// The routes for what a climber doesn't want to be offered.
+import error
+import json { Json }
+import server/http { Request, Response, SignedIn }
+import server/verbs { Verbs }
+import ./access { Viewer }
+import ./climbers { Progress }
+import ./passes { Pass, Reason }
+import ./present
+import ./state { database, State }
+
+pub fn add_routes(edit router: http.Router<Text>) {
+  router.read("GET /me/avoiding", show_avoiding)
+  router.write("PUT /me/passes/:id", pass_on_climb)
+  router.write("DELETE /me/passes/:id", lift_pass)
+}
+
+pub data PassResponse { id: Text, name: Text, reason: Reason, seconds_left: Int? }
+pub data AvoidingResponse is Json { passes: List<PassResponse> }
+
+fn whole_seconds(time: Duration) -> Int { time.round_up(1s).seconds() }
+
+fn show_avoiding(caller: SignedIn<Text>) -> AvoidingResponse {
+  seen = present.look()
+  avoiding_of(seen.state.value, access.viewer_for(caller), seen.now)
+}
+
+pub fn avoiding_of(state: State, viewer: Viewer, now: Moment) -> AvoidingResponse {
+  _ = access.climber(state, viewer)  // She needs a profile.
+  wall = state.climbs.all_with_key(it => it.is_on_wall, true).to_list()
+  in_force = wall.filter_map(((id, climb)) => {
+    pass = try access.progress(state, viewer, id).pass
+    if not pass.is_in_force(now) { return none }
+    seconds_left = pass.time_left(now).map(left => whole_seconds(left))
+    PassResponse { id, name: climb.name, reason: pass.reason, seconds_left }
+  })
+
+  AvoidingResponse { passes: in_force }
+}
+
+// A change's reply is kept for repeats, and the lists go stale, so they're read once it's saved.
+fn reply_after(saved: Response, caller: SignedIn<Text>) -> Response {
+  response = http.json_of(200, show_avoiding(caller))
+  if saved.is_repeat { response.as_repeat() } else { response }
+}
+
+data NewPass is Json { reason: Reason }
+
+fn pass_on_climb(caller: SignedIn<Text>, request: Request, id: Str, new: NewPass) -> Response {
+  saved = database.write(request, caller, (state, tx) => {
+    set_pass(edit state, access.writer_for(tx), id, Pass { reason: new.reason, made_at: tx.now })
+    http.empty(204)
+  })
+
+  reply_after(saved, caller)
+}
+
+fn lift_pass(caller: SignedIn<Text>, request: Request, id: Str) -> Response {
+  saved = database.write(request, caller, (state, tx) => {
+    set_pass(edit state, access.writer_for(tx), id, none)
+    http.empty(204)
+  })
+
+  reply_after(saved, caller)
+}
+
+// Replaces her pass on a climb, or with none, lifts it.
+fn set_pass(edit state: State, viewer: Viewer, id: Text, pass: Pass?) {
+  claim succeeds
+    == (access.stored_climber(old state, viewer) is not none
+      and (old state).climbs.row(id) is some(climb)
+      and (pass is none or climb.removed_at is none))
+  claim if succeeds {
+    access.stored_progress(state, viewer, id)
+      == Progress { ..access.stored_progress(old state, viewer, id), pass }
+  }
+
+  claim identical(state.climbers, (old state).climbers)
+
+  _ = access.climber(state, viewer)  // She needs a profile.
+  climb = error.found(state.climbs.get(id))
+  if pass is not none and not climb.is_on_wall() {
+    fail error.conflict("That climb has been removed.", code: "removed")
+  }
+
+  progress = access.progress(state, viewer, id)
+  if progress.pass != pass {
+    access.save_progress(edit state, viewer, id, Progress { ..progress, pass })
+  }
+}

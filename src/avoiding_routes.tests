@@ -1,0 +1,134 @@
+import server/scenarios { Reply, TestClient, anonymous, day, kill, start, stored_rows, wait }
+import ./gym { log_in, new_climber, pass_on, set_climb, sign_up, with_server }
+
+with scenarios
+
+// The head setter, and the ids of her four climbs.
+data Wall { head: TestClient, ladder: Text, edge: Text, bulge: Text, rail: Text }
+
+fn with_wall(scene: fn(Wall)) {
+  with_server(() => {
+    head = log_in("head")
+    ladder = set_climb(head, "Ladder", :slab, [100; 12])
+    edge = set_climb(head, "Edge", :crimp, [500])
+    bulge = set_climb(head, "Bulge", :sloper, [470])
+    rail = set_climb(head, "Rail", :crimp, [300])
+    scene(Wall { head, ladder, edge, bulge, rail })
+  })
+}
+
+fn avoiding(climber: TestClient) -> Reply { climber.get("/me/avoiding") }
+
+const nothing_avoided = `{"passes":[]}`
+
+test "a pass lasts as long as its reason says, and its seconds are rounded up" {
+  (reason, seconds) = each(("busy", 600), ("not_today", 43_200))
+  with_wall(wall => {
+    ann = new_climber("ann", 500)
+    reply = pass_on(ann, wall.edge, reason)
+    expect reply.status() == 200 and reply.body == avoiding(ann).body
+    expect reply.json_at("passes")
+      == "[\{\"id\":\"{wall.edge}\",\"name\":\"Edge\",\"reason\":\"{reason}\","
+        + "\"seconds_left\":{seconds}}]"
+
+    wait(Duration.from_seconds(seconds) - 300ms)
+    expect avoiding(ann).int_at("passes.0.seconds_left") == 1
+    wait(300ms)
+    expect avoiding(ann).body == nothing_avoided
+  })
+}
+
+test "a new pass replaces her old one, and she can lift it, even if it isn't there" {
+  with_wall(wall => {
+    ann = new_climber("ann", 500)
+    _ = pass_on(ann, wall.edge, "busy")
+    _ = pass_on(ann, wall.edge, "never")
+    wait(2 * day)
+    expect avoiding(ann).json_at("passes")
+      == "[\{\"id\":\"{wall.edge}\",\"name\":\"Edge\",\"reason\":\"never\"}]"
+    expect pass_on(ann, wall.edge, "busy").int_at("passes.0.seconds_left") == 600
+
+    for id in [wall.edge, wall.edge, wall.rail] {
+      lifted = ann.delete("/me/passes/{id}")
+      expect lifted.status() == 200 and lifted.body == nothing_avoided
+    }
+  })
+}
+
+test "her passes are her own, outlast a restart, and are listed while the climb is on the wall" {
+  with_wall(wall => {
+    (ann, bo) = (new_climber("ann", 500), new_climber("bo", 500))
+    _ = pass_on(ann, wall.bulge, "never")
+    listed = pass_on(ann, wall.edge, "not_today")
+    expect [0, 1].map(at => listed.text_at("passes.{at}.name")) == ["Edge", "Bulge"]
+    expect listed.int_at("passes.0.seconds_left") == 43_200
+    expect not listed.json_at("passes.1").contains("seconds_left")
+
+    kill()
+    start([])
+    expect avoiding(ann).int_at("passes.size") == 2
+    expect avoiding(bo).body == nothing_avoided
+
+    wait(12h)
+    expect avoiding(ann).json_at("passes") == "[{listed.json_at("passes.1")}]"
+    expect wall.head.delete("/climbs/{wall.bulge}").status() == 204
+    expect avoiding(ann).body == nothing_avoided
+    refused = pass_on(ann, wall.bulge, "never")
+    expect refused.status() == 409 and refused.text_at("error") == "removed"
+    expect ann.delete("/me/passes/{wall.bulge}").status() == 200
+  })
+}
+
+test "a repeated pass isn't made again, and gets the lists as they are now" {
+  with_wall(wall => {
+    ann = new_climber("ann", 500)
+    keyed = ann.with_header("idempotency-key", "key-1")
+    _ = pass_on(keyed, wall.edge, "busy")
+    wait(1m)
+    repeat = pass_on(keyed, wall.edge, "busy")
+    expect repeat.status() == 200 and repeat.header("x-already-done") == "1"
+    expect repeat.int_at("passes.0.seconds_left") == 540
+
+    _ = ann.delete("/me/passes/{wall.edge}")
+    expect pass_on(keyed, wall.edge, "busy").body == nothing_avoided
+  })
+}
+
+test "a pass needs a reason and a climb" {
+  with_wall(wall => {
+    ann = new_climber("ann", 500)
+    for body in [`{"reason":"later"}`, `{"reason":"never_again"}`, `{"reason":null}`, `{}`] {
+      refused = ann.put("/me/passes/{wall.edge}", body)
+      expect refused.status() == 400 and refused.text_at("field") == "reason"
+    }
+
+    expect pass_on(ann, "unknown", "busy").status() == 404
+    expect ann.delete("/me/passes/unknown").status() == 404
+    expect avoiding(ann).body == nothing_avoided
+  })
+}
+
+fn try_every_route(caller: TestClient, wall: Wall) -> List<Reply> {
+  [avoiding(caller), pass_on(caller, wall.edge, "busy"), caller.delete("/me/passes/{wall.edge}")]
+}
+
+test "each route needs a token and a profile" {
+  with_wall(wall => {
+    expect try_every_route(anonymous(), wall).all(reply => reply.status() == 401)
+    bo = sign_up("bo")
+    for reply in try_every_route(bo, wall) {
+      expect reply.status() == 404 and reply.body == bo.get("/me/next").body
+    }
+  })
+}
+
+test "what she avoids is erased with her account" {
+  with_wall(wall => {
+    ann = new_climber("ann", 500)
+    expect pass_on(ann, wall.edge, "never").status() == 200
+    expect ann.delete("/me").status() == 204
+    expect avoiding(new_climber("ann", 500)).body == nothing_avoided
+    wait(1m)
+    expect stored_rows("climbers").size == 1 and stored_rows("progress").is_empty()
+  })
+}
