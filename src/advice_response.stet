@@ -33,14 +33,15 @@ pub fn for_viewer(state: State, viewer: Viewer, now: Moment) -> AdviceResponse {
 
   climber = access.climber(state, viewer)
   wall = state.climbs.all_with_key(it => it.is_on_wall, true).to_list().map(((id, climb)) => {
-    Candidate { id, climb, is_topped: access.progress(state, viewer, id).is_topped }
+    progress = access.progress(state, viewer, id)
+    Candidate { id, climb, is_topped: progress.is_topped, pass: progress.pass }
   })
 
   describe(coach.advise(climber, wall, now))
 }
 
-// An offer shows a stored climb that's safe by her stored record. She's told to rest only if she
-// needs to, or no stored climb is safe.
+// An offer shows a stored climb that's safe by her stored record, and that she doesn't avoid. She's
+// told to rest only if she needs to, or there's no such climb.
 pub spec fn is_sound(advice: AdviceResponse, state: State, viewer: Viewer, now: Moment) -> Bool {
   climber = access.stored_climber(state, viewer) else return false
   is_rested = climber.session_at(now).pump <= 10
@@ -51,8 +52,12 @@ pub spec fn is_sound(advice: AdviceResponse, state: State, viewer: Viewer, now: 
       and offer.climb.name == climb.name
       and offer.climb.moves == climb.moves
       and coach.is_safe_to_offer(climber, offer.climb.id, climb, now)
-    :rest(_) => not is_rested or every id: Text {
-      if state.climbs.row(id) is some(climb) { not coach.is_safe_to_offer(climber, id, climb, now) }
+      and not coach.is_passing(access.stored_progress(state, viewer, offer.climb.id).pass, now)
+    :rest(rest) => not is_rested or every id: Text {
+      if state.climbs.row(id) is some(climb) and coach.is_safe_to_offer(climber, id, climb, now) {
+        rest.reason == "all_avoided"
+          and coach.is_passing(access.stored_progress(state, viewer, id).pass, now)
+      }
     }
   }
 }
@@ -89,6 +94,7 @@ fn describe_rest(rest: Rest) -> RestResponse {
   match rest {
     :recovering(time) => RestResponse { reason: "recovering", seconds: time.seconds() }
     :limit_reached => RestResponse { reason: "limit_reached" }
+    :all_avoided => RestResponse { reason: "all_avoided" }
     :nothing_to_warm_up_on => RestResponse { reason: "nothing_to_warm_up_on" }
     :nothing_suitable => RestResponse { reason: "nothing_suitable" }
   }

@@ -1,5 +1,5 @@
 import server/scenarios { Reply, TestClient, anonymous, day, kill, start, stored_rows, wait }
-import ./gym { log_in, new_climber, pass_on, set_climb, sign_up, with_server }
+import ./gym { fall, log_in, new_climber, pass_on, set_climb, sign_up, top, with_server }
 
 with scenarios
 
@@ -15,6 +15,23 @@ fn with_wall(scene: fn(Wall)) {
     rail = set_climb(head, "Rail", :crimp, [300])
     scene(Wall { head, ladder, edge, bulge, rail })
   })
+}
+
+fn Wall.warm_up(self, climber: TestClient) {
+  expect top(climber, @ladder, 12).status() == 201
+  wait(5m)
+}
+
+fn Wall.warm_climber(self, name: Str) -> TestClient {
+  climber = new_climber(name, 500)
+  @warm_up(climber)
+  climber
+}
+
+// The climb that she's offered, or why she's told to rest.
+fn offered(climber: TestClient) -> Text {
+  advice = climber.get("/me/next")
+  advice.text_at(if advice.text_at("action") == "rest" { "reason" } else { "climb.name" })
 }
 
 fn avoiding(climber: TestClient) -> Reply { climber.get("/me/avoiding") }
@@ -57,7 +74,7 @@ test "a new pass replaces her old one, and she can lift it, even if it isn't the
 
 test "her passes are her own, outlast a restart, and are listed while the climb is on the wall" {
   with_wall(wall => {
-    (ann, bo) = (new_climber("ann", 500), new_climber("bo", 500))
+    (bo, ann) = (wall.warm_climber("bo"), wall.warm_climber("ann"))
     _ = pass_on(ann, wall.bulge, "never")
     listed = pass_on(ann, wall.edge, "not_today")
     expect [0, 1].map(at => listed.text_at("passes.{at}.name")) == ["Edge", "Bulge"]
@@ -66,8 +83,8 @@ test "her passes are her own, outlast a restart, and are listed while the climb 
 
     kill()
     start([])
-    expect avoiding(ann).int_at("passes.size") == 2
-    expect avoiding(bo).body == nothing_avoided
+    expect avoiding(ann).int_at("passes.size") == 2 and offered(ann) == "Rail"
+    expect avoiding(bo).body == nothing_avoided and offered(bo) == "Edge"
 
     wait(12h)
     expect avoiding(ann).json_at("passes") == "[{listed.json_at("passes.1")}]"
@@ -91,6 +108,65 @@ test "a repeated pass isn't made again, and gets the lists as they are now" {
 
     _ = ann.delete("/me/passes/{wall.edge}")
     expect pass_on(keyed, wall.edge, "busy").body == nothing_avoided
+  })
+}
+
+test "she's offered another climb while one is busy" {
+  with_wall(wall => {
+    ann = wall.warm_climber("ann")
+    expect offered(ann) == "Edge"
+    expect pass_on(ann, wall.edge, "busy").int_at("passes.0.seconds_left") == 600
+    advice = ann.get("/me/next")
+    expect advice.text_at("climb.name") == "Bulge" and advice.text_at("reason") == "challenge"
+    expect advice.int_at("top_percent") == 67
+
+    wait(9m + 59s)
+    expect offered(ann) == "Bulge" and avoiding(ann).int_at("passes.0.seconds_left") == 1
+    wait(1s)
+    expect offered(ann) == "Edge" and avoiding(ann).body == nothing_avoided
+    expect ann.get("/me/session").int_at("attempts") == 1
+  })
+}
+
+test "if she passes on every climb, she's told so, and her passes don't keep her warm" {
+  with_wall(wall => {
+    ann = new_climber("ann", 500)
+    _ = top(ann, wall.ladder, 12)
+    for id in [wall.ladder, wall.edge, wall.bulge, wall.rail] { _ = pass_on(ann, id, "never") }
+    expect ann.get("/me/next").body == `{"action":"rest","reason":"recovering","seconds":140}`
+    wait(5m)
+    expect ann.get("/me/next").body == `{"action":"rest","reason":"all_avoided"}`
+
+    wait(24m)
+    _ = ann.delete("/me/passes/{wall.edge}")
+    expect offered(ann) == "Edge"
+    wait(1m)
+    expect ann.get("/me/session").int_at("warm_up_moves_left") == 12
+    expect offered(ann) == "all_avoided"
+    for id in [wall.ladder, wall.rail] { _ = wall.head.delete("/climbs/{id}") }
+    expect offered(ann) == "nothing_to_warm_up_on"
+  })
+}
+
+test "a report lifts her pass on that climb, unless it's refused or a repeat" {
+  with_wall(wall => {
+    ann = wall.warm_climber("ann")
+    _ = pass_on(ann, wall.rail, "never")
+    expect fall(ann, wall.rail, 2).status() == 400
+    expect avoiding(ann).text_at("passes.0.name") == "Rail"
+
+    keyed = ann.with_header("idempotency-key", "key-1")
+    first = fall(keyed, wall.rail, 1)
+    expect first.text_at("fall.cause") == "slip" and avoiding(ann).body == nothing_avoided
+    expect first.text_at("next.climb.name") == "Rail"
+    expect first.text_at("next.reason") == "second_chance"
+
+    _ = pass_on(ann, wall.rail, "busy")
+    repeat = fall(keyed, wall.rail, 1)
+    expect repeat.json_at("fall") == first.json_at("fall")
+    expect repeat.text_at("next.climb.name") == "Bulge"
+    expect top(ann, wall.bulge, 1).status() == 201
+    expect avoiding(ann).text_at("passes.0.name") == "Rail"
   })
 }
 

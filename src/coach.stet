@@ -4,10 +4,11 @@ import ./attempts { Attempt }
 import ./climbers { Climber }
 import ./climbs { Climb, Move }
 import ./falls { Fall }
+import ./passes { Pass }
 import ./sessions { Session }
 import ./skills { Chance, Skills, certain }
 
-pub data Candidate { id: Text, climb: Climb, is_topped: Bool = false }
+pub data Candidate { id: Text, climb: Climb, is_topped: Bool = false, pass: Pass? = none }
 
 // From the most pressing to the least.
 pub type Purpose =
@@ -23,17 +24,30 @@ pub data Offer { candidate: Candidate, purpose: Purpose, top_chance: Chance }
 
 pub fn Offer.is_retry(self) -> Bool { @purpose is :second_chance | :only_option }
 
-pub type Rest = limit_reached | recovering(Duration) | nothing_to_warm_up_on | nothing_suitable
+pub type Rest =
+  | limit_reached
+  | recovering(Duration)
+  | all_avoided
+  | nothing_to_warm_up_on
+  | nothing_suitable
+
 pub type Advice = rest(Rest) | offer(Offer)
 
 pub fn advise(climber: Climber, wall: [Candidate], now: Moment) -> Advice {
   claim if result is :offer(offer) {
     wall.has(offer.candidate)
       and is_safe_to_offer(climber, offer.candidate.id, offer.candidate.climb, now)
+      and not is_passing(offer.candidate.pass, now)
   }
 
-  // She's told to rest exactly when she needs to, or nothing is safe.
+  // She's told to rest exactly when she needs to, or nothing is safe, or she avoids all that is.
   claim (result is :offer(_))
+    == (climber.session_at(now).is_rested() and any candidate in wall {
+      is_safe_to_offer(climber, candidate.id, candidate.climb, now)
+        and not is_passing(candidate.pass, now)
+    })
+
+  claim (result is :offer(_) | :rest(:all_avoided))
     == (climber.session_at(now).is_rested() and any candidate in wall {
       is_safe_to_offer(climber, candidate.id, candidate.climb, now)
     })
@@ -43,10 +57,17 @@ pub fn advise(climber: Climber, wall: [Candidate], now: Moment) -> Advice {
   if not session.is_rested() { return :rest(:recovering(session.rest_needed())) }
 
   best = wall
-      .filter(candidate => is_allowed(climber, session, candidate))
+      .filter(
+        candidate => is_allowed(climber, session, candidate) and not is_avoided(candidate, now)
+      )
       .min_by(candidate => rank(session, appraise(climber.skills, session, candidate)))
-    else return :rest(if session.is_warm() { :nothing_suitable } else { :nothing_to_warm_up_on })
+    else return :rest(why_nothing_is_left(climber, session, wall))
   :offer(appraise(climber.skills, session, best))
+}
+
+fn why_nothing_is_left(climber: Climber, session: Session, wall: [Candidate]) -> Rest {
+  if wall.any(candidate => is_allowed(climber, session, candidate)) { return :all_avoided }
+  if session.is_warm() { :nothing_suitable } else { :nothing_to_warm_up_on }
 }
 
 // The promises in README.md, in terms of what's stored. It shares no rule or limit with the code.
@@ -62,6 +83,16 @@ pub spec fn is_safe_to_offer(climber: Climber, id: Text, climb: Climb, now: Mome
     ability = climber.skills.of(move.style).ability
     move.difficulty <= ability + 100
       and (is_warm or move.difficulty <= ability - 150 or move.difficulty <= 100)
+  }
+}
+
+// Likewise for her pass on a climb.
+pub spec fn is_passing(stored: Pass?, now: Moment) -> Bool {
+  pass = stored else return false
+  match pass.reason {
+    :busy => now - pass.made_at < 10m
+    :not_today => now - pass.made_at < 12h
+    :never_again => true
   }
 }
 
@@ -103,6 +134,10 @@ fn is_allowed(climber: Climber, session: Session, candidate: Candidate) -> Bool 
     and session.attempts_on(candidate.id) < climber.limits.per_climb
     and moves.all(move => climber.skills.margin(move) >= -furthest_reach)
     and (session.is_warm() or not moves.any(move => is_hard(climber.skills, move)))
+}
+
+fn is_avoided(candidate: Candidate, now: Moment) -> Bool {
+  candidate.pass is some(pass) and pass.is_in_force(now)
 }
 
 fn appraise(abilities: Skills, session: Session, candidate: Candidate) -> Offer {

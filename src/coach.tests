@@ -26,6 +26,7 @@ fn choice(climber: Climber, wall: [Candidate], after: Duration = 0s) -> Text {
     :offer(offer) => "{offer.purpose.name} {offer.candidate.id}"
     :rest(:recovering(time)) => "rest {time.seconds()}"
     :rest(:limit_reached) => "limit reached"
+    :rest(:all_avoided) => "all avoided"
     :rest(:nothing_to_warm_up_on) => "nothing to warm up on"
     :rest(:nothing_suitable) => "nothing suitable"
   }
@@ -94,4 +95,25 @@ test "a climb that's removed or far beyond her isn't offered" {
 test "of two climbs that suit her equally, the first is offered" {
   wall = [one_move("older", :slab, 500), one_move("newer", :crimp, 500)]
   expect choice(warm_climber(), wall) == "challenge older"
+}
+
+fn passed(candidate: Candidate, reason: passes.Reason) -> Candidate {
+  Candidate { ..candidate, pass: Pass { reason, made_at: start } }
+}
+
+test "a climb that she's passing on isn't offered, even as a retry, until the pass runs out" {
+  wall = [passed(one_move("project", :crimp, 550), :busy), one_move("other", :slab, 200)]
+  expect choice(fallen_climber(each(:slip, :technique)), wall) == "challenge other"
+  expect choice(fallen_climber(:slip), wall, after: 10m - 1us) == "challenge other"
+  expect choice(fallen_climber(:slip), wall, after: 10m) == "second_chance project"
+  expect choice(fallen_climber(:slip), wall, after: 0s - 24h) == "warm_up other"
+}
+
+test "she's told that all is avoided only if that's what stops an offer" {
+  (wall, far) = ([passed(one_move("hard", :slab, 500), :never_again)], one_move("far", :slab, 601))
+  expect choice(warm_climber(), wall + [far]) == "all avoided"
+  expect choice(warm_climber(), [passed(far, :never_again)]) == "nothing suitable"
+  expect choice(warm_climber(), wall, after: 30m) == "nothing to warm up on"
+  expect choice(climber_in(Session { moves_held: 12, pump: 40 }), wall) == "rest 300"
+  expect choice(climber_in(Session { moves_held: 12, attempts: 25 }), wall) == "limit reached"
 }

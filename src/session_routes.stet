@@ -145,6 +145,9 @@ fn save_report(
         == (access.stored_progress(old state, viewer, id).is_topped or report.outcome is :topped)
   }
 
+  // It lifts her pass on that climb.
+  claim if succeeds { access.stored_progress(state, viewer, id).pass is none }
+
   // The receipt has the cause that was saved.
   claim if succeeds {
     access.stored_climber(state, viewer) is some(saved)
@@ -170,6 +173,7 @@ fn save_report(
   var progress = access.progress(state, viewer, id), counts = state.tallies_of(id, climb)
   chances = attempts.record(edit climber, attempt, now)
   tallies.count_attempt(edit counts, edit progress, attempt, chances, climber.last_session.is_first)
+  progress.pass = none
   access.save_climber(edit state, viewer, climber)
   access.save_progress(edit state, viewer, id, progress)
   state.tallies.put(id, counts)
