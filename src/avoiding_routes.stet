@@ -4,21 +4,38 @@ import json { Json }
 import server/http { Request, Response, SignedIn }
 import server/verbs { Verbs }
 import ./access { Viewer }
-import ./climbers { Progress }
+import ./climbers { Climber, Progress }
+import ./climbs { Style }
 import ./passes { Pass, Reason }
 import ./present
+import ./soreness { Days, Soreness }
 import ./state { database, State }
 
 pub fn add_routes(edit router: http.Router<Text>) {
   router.read("GET /me/avoiding", show_avoiding)
   router.write("PUT /me/passes/:id", pass_on_climb)
   router.write("DELETE /me/passes/:id", lift_pass)
+  router.write("PUT /me/sore/:style", mark_sore)
+  router.write("DELETE /me/sore/:style", end_soreness)
 }
 
 pub data PassResponse { id: Text, name: Text, reason: Reason, seconds_left: Int? }
-pub data AvoidingResponse is Json { passes: List<PassResponse> }
+pub data StyleResponse { style: Style, state: Text, seconds_left: Int, moves_left: Int? = none }
+pub data AvoidingResponse is Json { passes: List<PassResponse>, styles: List<StyleResponse> }
 
 fn whole_seconds(time: Duration) -> Int { time.round_up(1s).seconds() }
+
+fn describe_style(style: Style, marked: Soreness, now: Moment) -> StyleResponse? {
+  match try marked.stage(now) {
+    :sore(left) => StyleResponse { style, state: "sore", seconds_left: whole_seconds(left) }
+    :easing(left) => StyleResponse {
+      style,
+      state: "easing",
+      seconds_left: whole_seconds(left),
+      moves_left: marked.moves_left(),
+    }
+  }
+}
 
 fn show_avoiding(caller: SignedIn<Text>) -> AvoidingResponse {
   seen = present.look()
@@ -26,7 +43,7 @@ fn show_avoiding(caller: SignedIn<Text>) -> AvoidingResponse {
 }
 
 pub fn avoiding_of(state: State, viewer: Viewer, now: Moment) -> AvoidingResponse {
-  _ = access.climber(state, viewer)  // She needs a profile.
+  climber = access.climber(state, viewer)
   wall = state.climbs.all_with_key(it => it.is_on_wall, true).to_list()
   in_force = wall.filter_map(((id, climb)) => {
     pass = try access.progress(state, viewer, id).pass
@@ -35,7 +52,9 @@ pub fn avoiding_of(state: State, viewer: Viewer, now: Moment) -> AvoidingRespons
     PassResponse { id, name: climb.name, reason: pass.reason, seconds_left }
   })
 
-  AvoidingResponse { passes: in_force }
+  styles =
+    Style.all.filter_map(style => describe_style(style, try climber.soreness.get(style), now))
+  AvoidingResponse { passes: in_force, styles }
 }
 
 // A change's reply is kept for repeats, and the lists go stale, so they're read once it's saved.
@@ -87,4 +106,49 @@ fn set_pass(edit state: State, viewer: Viewer, id: Text, pass: Pass?) {
   if progress.pass != pass {
     access.save_progress(edit state, viewer, id, Progress { ..progress, pass })
   }
+}
+
+data NewSoreness is Json { days: Days }
+
+fn mark_sore(caller: SignedIn<Text>, request: Request, style: Style, new: NewSoreness) -> Response {
+  saved = database.write(request, caller, (state, tx) => {
+    marked = Soreness { marked_at: tx.now, days: new.days }
+    set_soreness(edit state, access.writer_for(tx), style, marked)
+    http.empty(204)
+  })
+
+  reply_after(saved, caller)
+}
+
+fn end_soreness(caller: SignedIn<Text>, request: Request, style: Style) -> Response {
+  saved = database.write(request, caller, (state, tx) => {
+    set_soreness(edit state, access.writer_for(tx), style, none)
+    http.empty(204)
+  })
+
+  reply_after(saved, caller)
+}
+
+// Starts both of a style's stages afresh, or with none, ends them.
+fn set_soreness(edit state: State, viewer: Viewer, style: Style, marked: Soreness?) {
+  spec before = access.stored_climber(old state, viewer)
+
+  claim succeeds == (before is not none)
+  claim if succeeds {
+    before is some(was)
+      and access.stored_climber(state, viewer) is some(saved)
+      and identical(saved, Climber { ..was, soreness: saved.soreness })
+      and every other: Style {
+        saved.soreness.get(other) == if other == style { marked } else { was.soreness.get(other) }
+      }
+  }
+
+  var climber = access.climber(state, viewer)
+  if marked is some(new) {
+    climber.soreness[style] = new
+  } else {
+    climber.soreness.swap_remove(style)
+  }
+
+  access.save_climber(edit state, viewer, climber)
 }

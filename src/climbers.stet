@@ -4,6 +4,7 @@ import ./climbs { Style }
 import ./passes { Pass }
 import ./sessions { Session }
 import ./skills { Skills }
+import ./soreness { Soreness, Stage }
 
 // In one session. Each of her writes saves her whole record, so it mustn't grow without end.
 pub const max_attempts = 1_000
@@ -20,7 +21,13 @@ pub data Climber {
   skills: Skills,
   limits: Limits = usual_limits,
   last_attempt_at: Moment? = none,
-  last_session: Session = Session {},  // as her last attempt left it
+  last_session: Session = Session {},      // as her last attempt left it
+  soreness: Map<Style, Soreness> = Map(),  // Some of these may have run out.
+}
+
+// Returns none if the style is neither sore nor easing.
+pub fn Climber.stage_of(self, style: Style, now: Moment) -> Stage? {
+  (try @soreness.get(style)).stage(now)
 }
 
 pub fn Climber.session_at(self, now: Moment) -> Session {

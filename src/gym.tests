@@ -60,3 +60,7 @@ pub fn report(climber: TestClient, climb_id: Str, reached: Int, outcome: Str) ->
 pub fn pass_on(climber: TestClient, climb_id: Str, reason: Str) -> Reply {
   climber.put("/me/passes/{climb_id}", json.object().put("reason", reason).finish())
 }
+
+pub fn mark_sore(climber: TestClient, style: Str, days: Int) -> Reply {
+  climber.put("/me/sore/{style}", json.object().put("days", days).finish())
+}

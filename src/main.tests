@@ -15,6 +15,7 @@ fn set_up_customer(name: Str) -> Customer {
   ladder = set_climb(head, "Ladder", :crimp, [100, 400])
   _ = fall(owner, ladder, 2)
   _ = pass_on(owner, ladder, "not_today")
+  _ = gym.mark_sore(owner, "crimp", 1)
   Customer {
     people: [owner],
     staff: [head],
