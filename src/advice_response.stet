@@ -52,11 +52,16 @@ pub spec fn is_sound(advice: AdviceResponse, state: State, viewer: Viewer, now: 
       and offer.climb.name == climb.name
       and offer.climb.moves == climb.moves
       and coach.is_safe_to_offer(climber, offer.climb.id, climb, now)
-      and not coach.is_passing(access.stored_progress(state, viewer, offer.climb.id).pass, now)
+      and not coach.avoids(
+        climber,
+        access.stored_progress(state, viewer, offer.climb.id).pass,
+        climb,
+        now,
+      )
     :rest(rest) => not is_rested or every id: Text {
       if state.climbs.row(id) is some(climb) and coach.is_safe_to_offer(climber, id, climb, now) {
         rest.reason == "all_avoided"
-          and coach.is_passing(access.stored_progress(state, viewer, id).pass, now)
+          and coach.avoids(climber, access.stored_progress(state, viewer, id).pass, climb, now)
       }
     }
   }

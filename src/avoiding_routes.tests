@@ -228,6 +228,22 @@ test "each style is marked and ended by itself, and they're listed as her abilit
   })
 }
 
+test "she's offered no crimp while that's sore, and only an easy one while it's easing" {
+  with_wall(wall => {
+    ann = wall.warm_climber("ann")
+    _ = gym.mark_sore(ann, "crimp", 1)
+    expect offered(ann) == "Bulge"
+    for id in [wall.bulge, wall.ladder] { _ = pass_on(ann, id, "never") }
+    expect offered(ann) == "all_avoided"
+
+    wait(day)
+    wall.warm_up(ann)
+    expect offered(ann) == "Rail"
+    _ = ann.delete("/me/sore/crimp")
+    expect offered(ann) == "Edge"
+  })
+}
+
 test "soreness needs a style, and from 1 to 90 whole days" {
   with_server(() => {
     ann = new_climber("ann", 500)

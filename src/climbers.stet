@@ -27,7 +27,20 @@ pub data Climber {
 
 // Returns none if the style is neither sore nor easing.
 pub fn Climber.stage_of(self, style: Style, now: Moment) -> Stage? {
+  claim (result is some(:sore(_))) == @has_sore(style, now)
+  claim (result is some(:easing(_))) == @has_easing(style, now)
+
   (try @soreness.get(style)).stage(now)
+}
+
+// The two stages as README.md gives them, for claims. They share no limit with the code.
+pub spec fn Climber.has_sore(self, style: Style, now: Moment) -> Bool {
+  @soreness.get(style) is some(marked) and now - marked.marked_at < marked.days * 24h
+}
+
+pub spec fn Climber.has_easing(self, style: Style, now: Moment) -> Bool {
+  @soreness.get(style) is some(marked)
+    and marked.days * 24h <= now - marked.marked_at < (marked.days + 14) * 24h
 }
 
 pub fn Climber.session_at(self, now: Moment) -> Session {

@@ -37,14 +37,14 @@ pub fn advise(climber: Climber, wall: [Candidate], now: Moment) -> Advice {
   claim if result is :offer(offer) {
     wall.has(offer.candidate)
       and is_safe_to_offer(climber, offer.candidate.id, offer.candidate.climb, now)
-      and not is_passing(offer.candidate.pass, now)
+      and not avoids(climber, offer.candidate.pass, offer.candidate.climb, now)
   }
 
   // She's told to rest exactly when she needs to, or nothing is safe, or she avoids all that is.
   claim (result is :offer(_))
     == (climber.session_at(now).is_rested() and any candidate in wall {
       is_safe_to_offer(climber, candidate.id, candidate.climb, now)
-        and not is_passing(candidate.pass, now)
+        and not avoids(climber, candidate.pass, candidate.climb, now)
     })
 
   claim (result is :offer(_) | :rest(:all_avoided))
@@ -58,7 +58,8 @@ pub fn advise(climber: Climber, wall: [Candidate], now: Moment) -> Advice {
 
   best = wall
       .filter(
-        candidate => is_allowed(climber, session, candidate) and not is_avoided(candidate, now)
+        candidate => is_allowed(climber, session, candidate)
+          and not is_avoided(climber, candidate, now)
       )
       .min_by(candidate => rank(session, appraise(climber.skills, session, candidate)))
     else return :rest(why_nothing_is_left(climber, session, wall))
@@ -86,8 +87,16 @@ pub spec fn is_safe_to_offer(climber: Climber, id: Text, climb: Climb, now: Mome
   }
 }
 
-// Likewise for her pass on a climb.
-pub spec fn is_passing(stored: Pass?, now: Moment) -> Bool {
+// Likewise for her pass on a climb, and the styles that she's resting.
+pub spec fn avoids(climber: Climber, pass: Pass?, climb: Climb, now: Moment) -> Bool {
+  is_passing(pass, now) or any move in climb.moves {
+    ability = climber.skills.of(move.style).ability
+    climber.has_sore(move.style, now)
+      or (climber.has_easing(move.style, now) and move.difficulty > max(ability - 150, 100))
+  }
+}
+
+spec fn is_passing(stored: Pass?, now: Moment) -> Bool {
   pass = stored else return false
   match pass.reason {
     :busy => now - pass.made_at < 10m
@@ -136,8 +145,13 @@ fn is_allowed(climber: Climber, session: Session, candidate: Candidate) -> Bool 
     and (session.is_warm() or not moves.any(move => is_hard(climber.skills, move)))
 }
 
-fn is_avoided(candidate: Candidate, now: Moment) -> Bool {
-  candidate.pass is some(pass) and pass.is_in_force(now)
+fn is_avoided(climber: Climber, candidate: Candidate, now: Moment) -> Bool {
+  if candidate.pass is some(pass) and pass.is_in_force(now) { return true }
+  candidate.climb.moves.any(move => match climber.stage_of(move.style, now) {
+    some(:sore(_)) => true
+    some(:easing(_)) => is_hard(climber.skills, move)
+    none => false
+  })
 }
 
 fn appraise(abilities: Skills, session: Session, candidate: Candidate) -> Offer {

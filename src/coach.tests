@@ -1,5 +1,6 @@
 import ./climbers { Limits }
 import ./climbs { Level, Style }
+import ./soreness { Soreness }
 
 const start = Moment.epoch()
 
@@ -116,4 +117,29 @@ test "she's told that all is avoided only if that's what stops an offer" {
   expect choice(warm_climber(), wall, after: 30m) == "nothing to warm up on"
   expect choice(climber_in(Session { moves_held: 12, pump: 40 }), wall) == "rest 300"
   expect choice(climber_in(Session { moves_held: 12, attempts: 25 }), wall) == "limit reached"
+}
+
+// She marked crimps as sore for one day, this long ago.
+fn resting_crimps(take climber: Climber, since: Duration) -> Climber {
+  climber.soreness[:crimp] = Soreness { marked_at: start - since, days: 1 }
+  climber
+}
+
+test "no move in a sore style is offered, however easy, and wherever it comes in the climb" {
+  var mixed = one_move("mixed", :slab, 500)
+  mixed.climb.moves = mixed.climb.moves + [Move { style: :crimp, difficulty: 0 }]
+  sore = resting_crimps(warm_climber(), each(0s - 1h, 0s, 24h - 1us))
+  expect choice(sore, [mixed, one_move("other", :slab, 200)]) == "challenge other"
+  expect choice(sore, [mixed]) == "all avoided"
+  expect choice(resting_crimps(warm_climber(), 24h), [mixed]) == "challenge mixed"
+}
+
+test "no hard move in an easing style is offered, even as a retry to a warm climber" {
+  (easy, hard) = (one_move("easy", :crimp, 350), one_move("project", :crimp, 351))
+  easing = resting_crimps(fallen_climber(:slip), each(24h, 15 * 24h - 1us))
+  expect choice(easing, [hard, easy]) == "challenge easy"
+  expect choice(easing, [hard]) == "all avoided"
+  expect choice(Climber { ..easing, skills: Skills(0) }, [one_move("jugs", :crimp, 100)])
+    == "challenge jugs"
+  expect choice(resting_crimps(fallen_climber(:slip), 15 * 24h), [hard]) == "second_chance project"
 }
