@@ -159,6 +159,18 @@ pub fn record(edit climber: Climber, attempt: Attempt, now: Moment) -> List<Chan
   claim climber.last_session.moves_held == session_before.moves_held + attempt.held.size
   claim climber.last_session.is_first == session_before.is_first
 
+  // The moves that she held count toward the end of easing, and nothing else shortens a stage.
+  claim every style: Style {
+    held = attempt.held.count(move => move.style == style)
+    eased = if (old climber).has_easing(style, now) { held } else { 0 }
+    match (old climber).soreness.get(style) {
+      none => climber.soreness.get(style) is none
+      some(was) => climber.soreness.get(style) is some(marked)
+        and (marked.marked_at, marked.days) == (was.marked_at, was.days)
+        and marked.moves_held == was.moves_held + eased
+    }
+  }
+
   claim climber.last_session.attempts_by_climb.size <= session_before.attempts_by_climb.size + 1
   claim climber.last_session.moves_fallen_on.size <= session_before.moves_fallen_on.size + 1
 
@@ -197,6 +209,7 @@ pub fn record(edit climber: Climber, attempt: Attempt, now: Moment) -> List<Chan
 
   session.count_attempt(attempt.climb_id)
   session.moves_held += attempt.held.size
+  climber.count_easing_moves(attempt.held, now)
   climber.last_session = session
   climber.last_attempt_at = now
   chances

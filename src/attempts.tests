@@ -1,4 +1,5 @@
 import ./climbs { Level }
+import ./soreness { Soreness }
 
 fn crimp(difficulty: Level) -> Move { Move { style: :crimp, difficulty } }
 
@@ -62,4 +63,25 @@ test "a hold doesn't raise the chance that the next move is judged by, but it co
 
   // The hold took her to 560, where she'd usually hold the second move.
   expect climber.last_session.last_fall?.cause == :slip
+}
+
+// She marked these styles as sore for one day.
+fn resting(take climber: Climber, styles: [Style]) -> Climber {
+  for style in styles {
+    climber.soreness[style] = Soreness { marked_at: Moment.epoch(), days: 1 }
+  }
+
+  climber
+}
+
+test "only the moves that she holds in a style while it's easing bring that to an end" {
+  var climber = resting(Climber { skills: Skills(500) }, [:crimp, :slab])
+  moves: Moves = [slab(100)] + List.filled(20, crimp(100))
+  _ = fall_off(edit climber, moves, 21, 24h - 1us)
+  _ = fall_off(edit climber, moves, 13, 24h)
+  expect [Style.crimp, :slab].map(style => climber.soreness[style].moves_left()) == [1, 11]
+
+  _ = fall_off(edit climber, moves, each(3, 21), 48h)
+  now = Moment.epoch() + each(48h, 0s)  // It stays ended even if the clock is set back.
+  expect climber.stage_of(:crimp, now) is none and climber.stage_of(:slab, now) is not none
 }

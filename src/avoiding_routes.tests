@@ -244,6 +244,46 @@ test "she's offered no crimp while that's sore, and only an easy one while it's 
   })
 }
 
+test "easing ends once she has held 12 moves in that style, over any number of sessions" {
+  with_wall(wall => {
+    ann = new_climber("ann", 500)
+    _ = gym.mark_sore(ann, "crimp", 1)
+    _ = top(ann, wall.rail, 1)
+    wait(day)
+    expect avoiding(ann).json_at("styles")
+      == `[{"style":"crimp","state":"easing","seconds_left":1209600,"moves_left":12}]`
+
+    wall.warm_up(ann)
+    expect offered(ann) == "Bulge"
+    _ = pass_on(ann, wall.bulge, "never")
+    expect offered(ann) == "Rail"
+    for _ in 0..11 {
+      _ = top(ann, wall.rail, 1)
+      wait(1m)
+    }
+
+    wait(day)
+    wall.warm_up(ann)
+    expect avoiding(ann).int_at("styles.0.moves_left") == 1 and offered(ann) == "Rail"
+    expect top(ann, wall.rail, 1).text_at("next.climb.name") == "Edge"
+    expect avoiding(ann).json_at("styles") == "[]"
+  })
+}
+
+test "marking an easing style sore again starts both stages afresh" {
+  with_wall(wall => {
+    ann = new_climber("ann", 500)
+    _ = gym.mark_sore(ann, "slab", 1)
+    wait(day)
+    _ = fall(ann, wall.ladder, 6)
+    expect avoiding(ann).int_at("styles.0.moves_left") == 7
+    expect gym.mark_sore(ann, "slab", 1).text_at("styles.0.state") == "sore"
+    wait(day)
+    expect avoiding(ann).json_at("styles")
+      == `[{"style":"slab","state":"easing","seconds_left":1209600,"moves_left":12}]`
+  })
+}
+
 test "soreness needs a style, and from 1 to 90 whole days" {
   with_server(() => {
     ann = new_climber("ann", 500)

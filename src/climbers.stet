@@ -1,6 +1,6 @@
 // All that the coach knows about one climber.
 import json { Json }
-import ./climbs { Style }
+import ./climbs { Move, Style }
 import ./passes { Pass }
 import ./sessions { Session }
 import ./skills { Skills }
@@ -35,12 +35,24 @@ pub fn Climber.stage_of(self, style: Style, now: Moment) -> Stage? {
 
 // The two stages as README.md gives them, for claims. They share no limit with the code.
 pub spec fn Climber.has_sore(self, style: Style, now: Moment) -> Bool {
-  @soreness.get(style) is some(marked) and now - marked.marked_at < marked.days * 24h
+  @soreness.get(style) is some(marked)
+    and marked.moves_held < 12
+    and now - marked.marked_at < marked.days * 24h
 }
 
 pub spec fn Climber.has_easing(self, style: Style, now: Moment) -> Bool {
   @soreness.get(style) is some(marked)
+    and marked.moves_held < 12
     and marked.days * 24h <= now - marked.marked_at < (marked.days + 14) * 24h
+}
+
+// Counts the moves that she has just held toward the end of each style's easing.
+pub fn Climber.count_easing_moves(edit self, held: [Move], now: Moment) {
+  for style, edit marked in @soreness {
+    if marked.stage(now) is some(:easing(_)) {
+      marked.moves_held += held.count(move => move.style == style)
+    }
+  }
 }
 
 pub fn Climber.session_at(self, now: Moment) -> Session {

@@ -17,6 +17,7 @@ pub type Stage = sore(Duration) | easing(Duration)
 
 // Returns none once both stages are over.
 pub fn Soreness.stage(self, now: Moment) -> Stage? {
+  if @moves_left() <= 0 { return none }
   sore_for = @days * day - (now - @marked_at)
   if sore_for > 0s { return :sore(sore_for) }
   easing_for = sore_for + longest_easing
