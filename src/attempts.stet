@@ -114,6 +114,12 @@ pub fn record(edit climber: Climber, attempt: Attempt, now: Moment) -> List<Chan
     }
   }
 
+  // A fall in a sore style lowers no ability. Her skills are as the moves below it left them.
+  claim if attempt.fell_on is some(move) and (old climber).has_sore(move.style, now) {
+    identical(climber.skills, after_holding(before, attempt.held))
+      and every style: Style { climber.skills.of(style).ability >= before.of(style).ability }
+  }
+
   // A slip costs her 30 points at most, with or without what the moves below it had gained her.
   claim if climber.last_session.last_fall is some(fall) and fall.cause is :slip {
     margin = climber.skills.margin(fall.move)
@@ -135,6 +141,7 @@ pub fn record(edit climber: Climber, attempt: Attempt, now: Moment) -> List<Chan
         ),
         started_rested: session_before.pump <= 10,
         fell_here_before: session_before.moves_fallen_on.has((attempt.climb_id, attempt.reached())),
+        is_sore: (old climber).has_sore(move.style, now),
       })
   }
 
@@ -195,12 +202,14 @@ pub fn record(edit climber: Climber, attempt: Attempt, now: Moment) -> List<Chan
       tired_chance,
       started_rested,
       fell_here_before: session.moves_fallen_on.has((climb_id, move_number)),
+      is_sore: climber.is_sore(move.style, now),
     })
 
     match cause {
       :tiredness => session.tire(unseen_fatigue)
       :technique => climber.skills.learn_from_fall(move, tired_chance)
       :slip => climber.skills.learn_from_slip(move, tired_chance)
+      :soreness => {}
     }
 
     session.moves_fallen_on.add((climb_id, move_number))

@@ -85,3 +85,21 @@ test "only the moves that she holds in a style while it's easing bring that to a
   now = Moment.epoch() + each(48h, 0s)  // It stays ended even if the clock is set back.
   expect climber.stage_of(:crimp, now) is none and climber.stage_of(:slab, now) is not none
 }
+
+test "a fall in a sore style teaches nothing, tires her as a slip does, and the holds still teach" {
+  start = tired_climber(each(0, 80))
+  var sore = resting(start, [:crimp]), topper = start
+  expect fall_off(edit sore, [crimp(500), crimp(450)], 2, 0s) == :soreness
+
+  top = Attempt.of("arete", [crimp(500)], 1, :topped) else panic("no such move")
+  _ = record(edit topper, top, Moment.epoch())
+  expect sore.skills == topper.skills and sore.skills.of(:crimp).ability == 560
+  expect sore.last_session.pump == topper.last_session.pump + 5
+}
+
+test "a fall in another style, or in an easing one, goes by the usual rules" {
+  (style, at) = each((Style.slab, 0s), (Style.crimp, 24h))
+  var climber = resting(Climber { skills: Skills(500) }, [style])
+  expect fall_off(edit climber, [slab(100), crimp(300)], 2, at) == :slip
+  expect climber.skills.of(:crimp).ability == 470
+}

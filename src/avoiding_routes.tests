@@ -244,6 +244,28 @@ test "she's offered no crimp while that's sore, and only an easy one while it's 
   })
 }
 
+test "her falls on sore crimps cost nothing, but count as falls once that's over" {
+  with_wall(wall => {
+    ann = wall.warm_climber("ann")
+    expect gym.mark_sore(ann, "crimp", 7).json_at("styles")
+      == `[{"style":"crimp","state":"sore","seconds_left":604800}]`
+    expect offered(ann) == "Bulge"
+    _ = pass_on(ann, wall.bulge, "not_today")
+    expect offered(ann) == "Ladder"
+
+    for _ in 0..2 {
+      expect fall(ann, wall.edge, 1).text_at("fall.cause") == "soreness"
+      expect ann.get("/me/profile").int_at("abilities.crimp") == 500
+      wait(5m)
+    }
+
+    expect ann.delete("/me/sore/crimp").json_at("styles") == "[]"
+    expect offered(ann) == "Edge" and ann.get("/me/next").text_at("reason") == "second_chance"
+    expect fall(ann, wall.edge, 1).text_at("fall.cause") == "technique"
+    expect ann.get("/me/profile").int_at("abilities.crimp") == 441
+  })
+}
+
 test "easing ends once she has held 12 moves in that style, over any number of sessions" {
   with_wall(wall => {
     ann = new_climber("ann", 500)

@@ -33,6 +33,10 @@ pub fn Climber.stage_of(self, style: Style, now: Moment) -> Stage? {
   (try @soreness.get(style)).stage(now)
 }
 
+pub fn Climber.is_sore(self, style: Style, now: Moment) -> Bool {
+  @stage_of(style, now) is some(:sore(_))
+}
+
 // The two stages as README.md gives them, for claims. They share no limit with the code.
 pub spec fn Climber.has_sore(self, style: Style, now: Moment) -> Bool {
   @soreness.get(style) is some(marked)
@@ -92,6 +96,7 @@ pub fn Climber.can_follow(self, earlier: Climber?, now: Moment) -> Bool {
       loss <= 0
         or (after.last_fall is some(fall)
           and fall.move.style == style
+          and not was.is_sore(style, now)
           and (fall.cause is :technique or (fall.cause is :slip and loss <= 30)))
     })
 }

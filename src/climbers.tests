@@ -21,9 +21,11 @@ test "a record starts with no attempts" {
   expect not after_slip(new, "arete", start).can_follow(none, start)
 }
 
-test "without an attempt, only her limits can change" {
+test "without an attempt, only her limits and her sore styles can change" {
   was = after_slip(Climber { skills: Skills(500) }, "arete", start)
   expect Climber { ..was, limits: Limits { per_session: 1, per_climb: 1 } }.can_follow(was, later)
+  sore = Map.of_pairs([(Style.crimp, Soreness { marked_at: later, days: 1 })])
+  expect Climber { ..was, soreness: sore }.can_follow(was, later)
   changed = each(
     Climber { ..was, skills: Skills(500) },
     Climber { ..was, last_attempt_at: later },
@@ -100,4 +102,12 @@ test "only a fall from technique can cost her more than 30 points" {
   next.skills.learn_from_fall(fall.move, loss * 1_000 / 120)
   expect next.skills.of(:crimp).ability == 500 - loss
   expect next.can_follow(was, start) == (loss == 30 or cause is :technique)
+}
+
+test "no fall can cost her ability in a style that's sore, whatever it's put down to" {
+  var was = Climber { skills: Skills(500) }
+  next = after_slip(was, "arete", start)
+  (style, since) = (each(Style.crimp, :slab), each(24h - 1us, 24h))
+  was.soreness[style] = Soreness { marked_at: start - since, days: 1 }
+  expect next.can_follow(was, start) == (style is :slab or since == 24h)
 }

@@ -12,7 +12,7 @@ pub data Candidate { id: Text, climb: Climb, is_topped: Bool = false, pass: Pass
 
 // From the most pressing to the least.
 pub type Purpose =
-  | second_chance  // The fall was tiredness or a slip, so the climb is still the right one.
+  | second_chance  // The fall wasn't for lack of technique, so the climb is still the right one.
   | warm_up
   | practice  // It has an easier move in the style that stopped her.
   | challenge

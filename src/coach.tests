@@ -60,10 +60,10 @@ test "as the session wears her down, she's given easier climbs" {
   expect choice(climber_in(Session { moves_held: 12, effort: 1_200 }), wall) == "challenge easier"
 }
 
-test "tiredness or a slip gets a retry, and weak technique gets practice in that style" {
+test "tiredness, soreness or a slip gets a retry, and weak technique gets practice in that style" {
   (project, drill) = (one_move("project", :crimp, 550), one_move("drill", :crimp, 420))
   others = [one_move("slab", :slab, 500), one_move("trivial", :crimp, 350)]
-  expect choice(fallen_climber(each(:tiredness, :slip)), [drill, project])
+  expect choice(fallen_climber(each(:tiredness, :soreness, :slip)), [drill, project])
     == "second_chance project"
   expect choice(fallen_climber(:technique), [project, others[0], drill]) == "practice drill"
   expect choice(fallen_climber(:technique), [project, others[0], others[1]]) == "challenge slab"

@@ -4,7 +4,7 @@ import ./climbs { Move }
 import ./skills { Chance, certain }
 
 // A slip is a fall off a move that she'd usually hold, with no tiredness to explain it.
-pub type Cause = tiredness | technique | slip
+pub type Cause = tiredness | technique | slip | soreness
 pub Cause is Json
 
 pub data Fall { climb_id: Text, move_number: Int, move: Move, cause: Cause }
@@ -14,6 +14,7 @@ pub data Circumstances {
   tired_chance: Chance,  // of holding it as she was
   started_rested: Bool,
   fell_here_before: Bool,  // in this session
+  is_sore: Bool,           // in the move's style
 }
 
 const least_loss_to_blame: Chance = 150
@@ -30,17 +31,21 @@ pub fn diagnose(fall: Circumstances) -> Cause {
   spec fresh_risk = 1_000 - fall.fresh_chance
   spec tired_risk = 1_000 - fall.tired_chance
 
+  claim (result is :soreness) == fall.is_sore
   claim (result is :tiredness)
-    == (tired_risk >= 2 * fresh_risk
+    == (not fall.is_sore
+      and tired_risk >= 2 * fresh_risk
       and tired_risk >= fresh_risk + 150
       and not (fall.fell_here_before and fall.started_rested))
   claim (result is :slip)
-    == (result is not :tiredness and fresh_risk <= 250 and not fall.fell_here_before)
+    == (result is not :soreness | :tiredness and fresh_risk <= 250 and not fall.fell_here_before)
 
   // Tiredness is no excuse if she wasn't tired, or would most likely have fallen anyway.
   claim if result is :tiredness {
     fall.tired_chance < fall.fresh_chance and fall.fresh_chance >= 500
   }
+
+  if fall.is_sore { return :soreness }
 
   // A rest and a retry put the excuse to the test. Without this, an ability that's rated too high
   // could hide behind tiredness for good.

@@ -1,5 +1,11 @@
 fn first_fall(fresh_chance: Chance, tired_chance: Chance) -> Circumstances {
-  Circumstances { fresh_chance, tired_chance, started_rested: true, fell_here_before: false }
+  Circumstances {
+    fresh_chance,
+    tired_chance,
+    started_rested: true,
+    fell_here_before: false,
+    is_sore: false,
+  }
 }
 
 test "a fall is put down to tiredness if that at least doubled the risk, and made it real" {
@@ -20,4 +26,10 @@ test "a second fall off the same move is technique, unless she skipped her rest"
   expect diagnose(again) == :technique
   expect diagnose(Circumstances { ..again, started_rested: false }) == :tiredness
   expect diagnose(Circumstances { ..again, tired_chance: 880, started_rested: false }) == :technique
+}
+
+test "soreness comes ahead of every other cause" {
+  fall = each(first_fall(900, 750), first_fall(750, 750), first_fall(499, 2))
+  expect diagnose(Circumstances { ..fall, fell_here_before: each(true, false), is_sore: true })
+    == :soreness
 }
