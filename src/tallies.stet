@@ -8,33 +8,38 @@ import ./attempts { Attempt }
 import ./climbers { Progress }
 import ./skills { Chance, certain }
 
-// The last two fields leave out newcomers. They're worked out from climbers' abilities, so they're
-// private. Anyone who saw one before and after an attempt could work out that climber's ability,
-// however many others it holds.
+// The last two fields leave out the unjudged. They're worked out from climbers' abilities, so
+// they're private. Anyone who saw one before and after an attempt could work out that climber's
+// ability, however many others it holds.
 pub type Tally {
   pub climbers: Size = 0,
   pub stopped: Size = 0,
-  newcomers: Size = 0,  // those of `climbers` who were in their first session
-  newcomers_stopped: Size = 0,
+  unjudged: Size = 0,  // those of `climbers` who have no part in the flag
+  unjudged_stops: Size = 0,
   expected_stops: Size = 0,  // in thousandths of a climber
   variance: Size = 0,        // of the number stopped, in millionths
 }
 
-pub Tally is store.Row, Equal
+pub Tally is store.Row {
+  unjudged as "newcomers"
+  unjudged_stops as "newcomers_stopped"
+}
+
+pub Tally is Equal
 
 pub const empty_tally = Tally {}
 
 // The counts that the flag goes by.
-fn Tally.judged_climbers(self) -> Int { @climbers - @newcomers }
+fn Tally.judged_climbers(self) -> Int { @climbers - @unjudged }
 
-fn Tally.judged_stops(self) -> Int { @stopped - @newcomers_stopped }
+fn Tally.judged_stops(self) -> Int { @stopped - @unjudged_stops }
 
 // Whether nothing that was counted in `earlier` has been taken away, even just from the flag.
 pub fn Tally.includes(self, earlier: Tally) -> Bool {
   // This won't compile until a new field is listed.
-  Tally { climbers, stopped, newcomers, newcomers_stopped, expected_stops, variance } = earlier
-  @climbers - climbers >= @newcomers - newcomers >= 0
-    and @stopped - stopped >= @newcomers_stopped - newcomers_stopped >= 0
+  Tally { climbers, stopped, unjudged, unjudged_stops, expected_stops, variance } = earlier
+  @climbers - climbers >= @unjudged - unjudged >= 0
+    and @stopped - stopped >= @unjudged_stops - unjudged_stops >= 0
     and @expected_stops >= expected_stops
     and @variance >= variance
 }
@@ -73,7 +78,7 @@ pub fn count_attempt(
         and now.expected_stops == was.expected_stops
         and now.variance == was.variance
     } else {
-      now.newcomers == was.newcomers and now.newcomers_stopped == was.newcomers_stopped
+      now.unjudged == was.unjudged and now.unjudged_stops == was.unjudged_stops
     }
   }
 
@@ -81,7 +86,7 @@ pub fn count_attempt(
     if at < progress.furthest_move { continue }
     is_stop = at == attempt.held.size
     if is_first_session {
-      tallies[at].add_newcomer(is_stop)
+      tallies[at].add_unjudged(is_stop)
     } else {
       tallies[at].add(chance, is_stop)
     }
@@ -99,12 +104,12 @@ fn Tally.add(edit self, chance: Chance, is_stop: Bool) {
   @variance += chance * (certain - chance)
 }
 
-fn Tally.add_newcomer(edit self, is_stop: Bool) {
+fn Tally.add_unjudged(edit self, is_stop: Bool) {
   @climbers += 1
-  @newcomers += 1
+  @unjudged += 1
   if is_stop {
     @stopped += 1
-    @newcomers_stopped += 1
+    @unjudged_stops += 1
   }
 }
 
@@ -118,11 +123,11 @@ pub fn Tally.is_harder_than_rated(self) -> Bool {
   claim if result { @stopped >= 3 and @stopped * 1_000 >= @expected_stops }
 
   // NOTES.md's rule, in thousandths of a climber. It shares no limit with the code.
-  spec stops = @stopped - @newcomers_stopped
+  spec stops = @stopped - @unjudged_stops
   spec extra_stops = stops * 1_000 - @expected_stops
   claim result
     == (stops >= 3
-      and extra_stops * 100 >= 15 * 1_000 * (@climbers - @newcomers)
+      and extra_stops * 100 >= 15 * 1_000 * (@climbers - @unjudged)
       and extra_stops >= 3 * @variance.isqrt())
 
   excess = @judged_stops() * certain - @expected_stops

@@ -35,8 +35,8 @@ test "a move that she reaches in her first session is counted, and nothing is ex
   count(edit tallies, edit progress, 2, :fell, is_first_session: true)
   count(edit tallies, edit progress, 3, :topped)
   expect tallies == [
-    Tally { climbers: 1, newcomers: 1 },
-    Tally { climbers: 1, stopped: 1, newcomers: 1, newcomers_stopped: 1 },
+    Tally { climbers: 1, unjudged: 1 },
+    Tally { climbers: 1, stopped: 1, unjudged: 1, unjudged_stops: 1 },
     Tally { climbers: 1, expected_stops: 100, variance: 90_000 },
   ]
 }
@@ -65,10 +65,10 @@ test "a tally includes another only if none of its figures is lower" {
   expect not Tally { ..was, variance: 89_999 }.includes(was)
 }
 
-test "a tally can gain a newcomer, but nobody who's in it can become one or stop being one" {
-  was = Tally { climbers: 2, stopped: 2, newcomers: 1, newcomers_stopped: 1 }
-  expect Tally { climbers: 3, stopped: 3, newcomers: 2, newcomers_stopped: 2 }.includes(was)
+test "a tally can gain an unjudged climber, but nobody in it can become one or stop being one" {
+  was = Tally { climbers: 2, stopped: 2, unjudged: 1, unjudged_stops: 1 }
+  expect Tally { climbers: 3, stopped: 3, unjudged: 2, unjudged_stops: 2 }.includes(was)
   number = each(0, 2)
-  expect not Tally { ..was, newcomers: number }.includes(was)
-  expect not Tally { ..was, newcomers_stopped: number }.includes(was)
+  expect not Tally { ..was, unjudged: number }.includes(was)
+  expect not Tally { ..was, unjudged_stops: number }.includes(was)
 }
