@@ -44,6 +44,13 @@ pub fn Attempt.reached(self) -> Int {
   if @fell_on is none { @held.size } else { @held.size + 1 }
 }
 
+// One of the moves that she touched, counting from 0.
+pub fn Attempt.move_at(self, at: Size) -> Move {
+  require at < @reached()
+
+  if @fell_on is some(move) and at == @held.size { move } else { @held[at] }
+}
+
 // Two climbs that are the same up to a fall teach the same, whatever comes above it.
 pub proof fn moves_above_a_fall_are_ignored(climb_id: Str, a: Moves, b: Moves, reached: Int) {
   require 1 <= reached <= min(a.size, b.size), a[..reached] == b[..reached]

@@ -191,3 +191,54 @@ test "a move that she only reaches in a later session counts, though those below
     expect [0, 1].map(at => tally(head, id, at)) == [(3, 3, false), (3, 3, true)]
   })
 }
+
+test "a sore style keeps a climber out of the flags of just the moves in that style" {
+  with_server(() => {
+    head = log_in("head")
+    (regulars, rail) = (returning_climbers(head, 9, 500), set_climb(head, "Rail", :crimp, [300]))
+    for at, climber in regulars {
+      _ = gym.mark_sore(climber, if 3 <= at < 6 { "pinch" } else { "crimp" }, 7)
+    }
+
+    for climber in regulars[..3] { _ = fall(climber, rail, 1) }
+    expect tally(head, rail) == (3, 3, false)
+    for at, expected in [(4, 4, false), (5, 5, false), (6, 6, true)] {
+      expect fall(regulars[3 + at], rail, 1).text_at("fall.cause") == "slip"
+      expect tally(head, rail) == expected
+    }
+
+    body = `{"name":"Mixed","moves":[{"style":"slab","difficulty":300},`
+      + `{"style":"crimp","difficulty":300}]}`
+    mixed = head.post("/climbs", body).text_at("id")
+    for climber in regulars[6..] { _ = fall(climber, mixed, 1) }
+    expect tally(head, mixed) == (3, 3, true)
+  })
+}
+
+test "a move that she first reaches while it's sore never counts, but one while it's easing does" {
+  with_server(() => {
+    head = log_in("head")
+    (regulars, id) = (returning_climbers(head, 3, 500), set_climb(head, "Two", :crimp, [200, 200]))
+    for climber in regulars { _ = gym.mark_sore(climber, "crimp", 1) }
+    for reached in [1, 1, 2] {
+      for climber in regulars { _ = fall(climber, id, reached) }
+      wait(day)
+    }
+
+    expect [0, 1].map(at => tally(head, id, at)) == [(3, 3, false), (3, 3, true)]
+  })
+}
+
+test "sore climbers who hold a move don't clear its flag" {
+  with_server(() => {
+    head = log_in("head")
+    (regulars, id) = (returning_climbers(head, 33, 500), set_climb(head, "Sandbag", :crimp, [300]))
+    for climber in regulars[..3] { _ = fall(climber, id, 1) }
+    for climber in regulars[3..] {
+      _ = gym.mark_sore(climber, "crimp", 1)
+      _ = top(climber, id, 1)
+    }
+
+    expect tally(head, id) == (33, 3, true)
+  })
+}

@@ -88,6 +88,7 @@ fn Person.follow_coach(edit self, edit rng: random.Rng, edit wall: Wall, visits:
         attempt,
         chances,
         is_first,
+        sore_styles: [],
       )
       candidates[number].is_topped = progress[number].is_topped
     }

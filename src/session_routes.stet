@@ -171,8 +171,10 @@ fn save_report(
   }
 
   var progress = access.progress(state, viewer, id), counts = state.tallies_of(id, climb)
+  sore_styles = Style.all.filter(style => climber.is_sore(style, now))
   chances = attempts.record(edit climber, attempt, now)
-  tallies.count_attempt(edit counts, edit progress, attempt, chances, climber.last_session.is_first)
+  is_first = climber.last_session.is_first
+  tallies.count_attempt(edit counts, edit progress, attempt, chances, is_first, sore_styles)
   progress.pass = none
   access.save_climber(edit state, viewer, climber)
   access.save_progress(edit state, viewer, id, progress)

@@ -60,6 +60,11 @@ fn counts_once(before: State, after: State, viewer: Viewer, climb_id: Str) -> Bo
   }
 }
 
+fn keeps_flag(was: [Tally], now: [Tally], at: Size) -> Bool {
+  (now.get(at) else empty_tally).is_harder_than_rated()
+    == (was.get(at) else empty_tally).is_harder_than_rated()
+}
+
 pub State is saved_state.Stored {
   keeps_members = true
 
@@ -132,13 +137,12 @@ pub State is saved_state.Stored {
       tx.keeps_rule("a climber counts once on each move that she reaches", counted_once)
     proved require kept_counted_once
 
-    is_returning = access.own_record(before.climbers.get(viewer.id()), viewer) is some(climber)
-      and not climber.session_at(tx.now).is_first
+    stored = before.climbers.get(viewer.id())
+    her_record = access.own_record(stored, viewer)
+    is_returning = her_record is some(climber) and not climber.session_at(tx.now).is_first
     flags_untouched = tallies.all_changes(before.tallies, (_, old_counts, new_counts) => {
       (was, now) = (old_counts else [], new_counts else [])
-      every at in 0..now.size {
-        now[at].is_harder_than_rated() == (was.get(at) else empty_tally).is_harder_than_rated()
-      }
+      every at in 0..now.size { keeps_flag(was, now, at) }
     })
 
     kept_flags = tx.keeps_rule(
@@ -146,6 +150,21 @@ pub State is saved_state.Stored {
       is_returning or flags_untouched,
     )
     proved require kept_flags
+
+    sore_flags_untouched = tallies.all_changes(before.tallies, (id, old_counts, new_counts) => {
+      climber = her_record else return true
+      climb = climbs.get(id) else return true
+      (was, now) = (old_counts else [], new_counts else [])
+      every at in 0..climb.moves.size {
+        not climber.is_sore(climb.moves[at].style, tx.now) or keeps_flag(was, now, at)
+      }
+    })
+
+    kept_sore_flags = tx.keeps_rule(
+      "she never raises or clears the flag of a move whose style is sore",
+      sore_flags_untouched,
+    )
+    proved require kept_sore_flags
 
     // Otherwise she could start afresh, and count again.
     has_left = tx.members.get(tx.user_id) is none

@@ -3,9 +3,10 @@
 import server/members
 import ./attempts { Attempt }
 import ./climbers { Limits }
-import ./climbs { Move }
+import ./climbs { Move, Style }
 import ./sessions { Session }
 import ./skills { Chance, Skills }
+import ./soreness { Soreness }
 
 fn ladder() -> Climb {
   Climb { name: "Ladder", moves: [Move { style: :crimp, difficulty: 100 }] }
@@ -19,7 +20,14 @@ fn record_of(owner: Str) -> Private<Climber> { Private(owner, Climber { skills: 
 fn one_stop(chance: Chance = 900, earlier: Tally = empty_tally) -> Tally {
   var counts: List<Tally> = [earlier], progress = Progress {}
   attempt = Attempt.of("ladder", ladder().moves, 1, :fell) else panic("no such move")
-  tallies.count_attempt(edit counts, edit progress, attempt, [chance], is_first_session: false)
+  tallies.count_attempt(
+    edit counts,
+    edit progress,
+    attempt,
+    [chance],
+    is_first_session: false,
+    sore_styles: [],
+  )
   counts[0]
 }
 
@@ -201,12 +209,25 @@ test "only an attempt changes her abilities or her session" {
     == "only an attempt changes her abilities or her session"
 }
 
-test "only a climber who is past her first session can raise or clear a flag" {
+// Returns the rule that Ann breaks by raising the ladder's flag, and in another run by clearing it.
+fn broken_by_changing_flag(ann: Climber) -> Text? {
   two_stops = one_stop(800, one_stop(800))
   flagged = one_stop(800, two_stops)
   (was, now) = each((two_stops, flagged), (flagged, one_stop(500, flagged).with_counts(4, 3)))
   expect was.is_harder_than_rated() != now.is_harder_than_rated()
 
+  var before = State {}, tx = saved_state.fake_tx("ann", Moment.epoch())
+  before.climbers.insert("ann", Private("ann", ann))
+  before.climbs.insert("ladder", ladder())
+  before.tallies.insert("ladder", [was])
+  var after = copy before
+  after.tallies.put("ladder", [now])
+  after.progress.put(("ann", "ladder"), Private("ann", Progress { furthest_move: 1 }))
+  saved_state.run_rules(before, after, edit tx)
+  tx.broken_rule.map(broken => "{broken.text()}")
+}
+
+test "only a climber who is past her first session can raise or clear a flag" {
   pause = each(none, some(3h - 1s), some(3h))
   ann = Climber {
     skills: Skills(400),
@@ -214,15 +235,17 @@ test "only a climber who is past her first session can raise or clear a flag" {
     last_session: Session { is_first: true },
   }
 
-  var before = State {}, tx = saved_state.fake_tx("ann", Moment.epoch())
-  before.climbers.insert("ann", Private("ann", ann))
-  before.tallies.insert("ladder", [was])
-  var after = copy before
-  after.tallies.put("ladder", [now])
-  after.progress.put(("ann", "ladder"), Private("ann", Progress { furthest_move: 1 }))
-  saved_state.run_rules(before, after, edit tx)
-  expect tx.broken_rule.map(broken => "{broken.text()}")
+  expect broken_by_changing_flag(ann)
     == if pause == 3h { none } else { some("a first session never raises or clears a flag") }
+}
+
+test "she can't raise or clear a move's flag while its style is sore" {
+  (style, since) = (each(Style.crimp, :slab), each(24h - 1us, 24h))
+  var ann = Climber { skills: Skills(400), last_attempt_at: Moment.epoch() }
+  ann.soreness[style] = Soreness { marked_at: Moment.epoch() - since, days: 1 }
+  rule = "she never raises or clears the flag of a move whose style is sore"
+  expect broken_by_changing_flag(ann)
+    == if style is :crimp and since < 24h { some(rule) } else { none }
 }
 
 test "a head setter can be removed or demoted only while the gym has another" {

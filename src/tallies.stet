@@ -2,10 +2,11 @@
 //
 // A climber counts only the first time that she reaches a move. Otherwise one climber's project
 // would outweigh everyone else's experience of it. If that's in her first session, she has no part
-// in its flag, since her abilities are still mostly a guess.
+// in its flag, since her abilities are still mostly a guess. Nor has she if its style is sore.
 import server/store
 import ./attempts { Attempt }
 import ./climbers { Progress }
+import ./climbs { Style }
 import ./skills { Chance, certain }
 
 // The last two fields leave out the unjudged. They're worked out from climbers' abilities, so
@@ -52,6 +53,7 @@ pub fn count_attempt(
   attempt: Attempt,
   chances: [Chance],
   is_first_session: Bool,
+  sore_styles: [Style],
 ) {
   require chances.size == attempt.reached(), chances.size <= tallies.size
 
@@ -69,10 +71,11 @@ pub fn count_attempt(
     }
   }
 
-  // A first session adds nothing to what a flag goes by, and a later one adds all that it counts.
+  // A first session or a sore style adds nothing to what a flag goes by. Otherwise, she adds all
+  // that's counted.
   claim every at in 0..tallies.size {
     (was, now) = ((old tallies)[at], tallies[at])
-    if is_first_session {
+    if is_first_session or (at < attempt.reached() and sore_styles.has(attempt.move_at(at).style)) {
       now.judged_climbers() == was.judged_climbers()
         and now.judged_stops() == was.judged_stops()
         and now.expected_stops == was.expected_stops
@@ -85,7 +88,7 @@ pub fn count_attempt(
   for at, chance in chances {
     if at < progress.furthest_move { continue }
     is_stop = at == attempt.held.size
-    if is_first_session {
+    if is_first_session or sore_styles.has(attempt.move_at(at).style) {
       tallies[at].add_unjudged(is_stop)
     } else {
       tallies[at].add(chance, is_stop)

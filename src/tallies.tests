@@ -16,6 +16,7 @@ fn count(
     attempt,
     List.filled(reached, Chance(900)),
     is_first_session,
+    sore_styles: [],
   )
 }
 
@@ -38,6 +39,18 @@ test "a move that she reaches in her first session is counted, and nothing is ex
     Tally { climbers: 1, unjudged: 1 },
     Tally { climbers: 1, stopped: 1, unjudged: 1, unjudged_stops: 1 },
     Tally { climbers: 1, expected_stops: 100, variance: 90_000 },
+  ]
+}
+
+test "only the moves in a sore style go unjudged, whether she holds them or not" {
+  moves = [Style.crimp, :slab, :pinch].map(style => Move { style, difficulty: 100 })
+  attempt = Attempt.of("arete", moves, 3, :fell) else panic("no such move")
+  var tallies = List.filled(3, Tally {}), progress = Progress {}
+  count_attempt(edit tallies, edit progress, attempt, [900; 3], false, [:pinch, :crimp])
+  expect tallies == [
+    Tally { climbers: 1, unjudged: 1 },
+    Tally { climbers: 1, expected_stops: 100, variance: 90_000 },
+    Tally { climbers: 1, stopped: 1, unjudged: 1, unjudged_stops: 1 },
   ]
 }
 
