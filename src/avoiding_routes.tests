@@ -1,3 +1,4 @@
+import tasks
 import server/scenarios { Reply, TestClient, anonymous, day, kill, start, stored_rows, wait }
 import ./gym { fall, log_in, new_climber, pass_on, set_climb, sign_up, top, with_server }
 
@@ -352,6 +353,27 @@ test "none of the routes is an attempt, or starts or prolongs a session" {
 
     wait(3h - 5m)
     expect ann.get("/me/session").int_at("attempts") == 0
+  })
+}
+
+// This runs many times, with the server's tasks in different orders.
+test "when her writes arrive together, none undoes another" {
+  with_wall(wall => {
+    ann = wall.warm_climber("ann")
+    statuses = simulate(only: [], () => tasks.map_index(4, at => {
+      reply = match at {
+        0 => fall(ann, wall.edge, 1)
+        1 => gym.mark_sore(ann, "crimp", 1)
+        2 => gym.mark_sore(ann, "slab", 1)
+        else => pass_on(ann, wall.bulge, "never")
+      }
+
+      reply.status()
+    }))
+
+    expect statuses == [201, 200, 200, 200]
+    expect avoiding(ann).int_at("passes.size") == 1 and avoiding(ann).int_at("styles.size") == 2
+    expect ann.get("/me/session").int_at("attempts") == 2
   })
 }
 

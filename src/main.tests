@@ -48,6 +48,16 @@ test "no other climber can tell that Ann has been climbing" {
   })
 }
 
+test "nobody can tell what Ann avoids, not even a setter" {
+  two_worlds.run(with_server, worlds => {
+    (ann, bo, head) = (new_climber("ann", 400), new_climber("bo", 400), log_in("head"))
+    id = set_climb(head, "Ladder", :crimp, [100, 100])
+    outsiders = [head, bo, anonymous()]
+    _ = worlds.secretly(owner: ann, outsiders, () => pass_on(ann, id, "never"))
+    _ = worlds.secretly(owner: ann, outsiders, () => gym.mark_sore(ann, "crimp", 7))
+  })
+}
+
 // Setters are meant to see that someone reached a move, so Ann does the same in both worlds.
 test "not even a setter can tell how strong Ann is" {
   set_time_limit(2m)

@@ -17,8 +17,10 @@ data Tally { climbers: Int, stopped: Int, harder_than_rated: Bool }
 data Report is Json { moves: List<Tally> }
 data Profile is Json { abilities: Map<Text, Int> }
 data Session is Json { attempts: Int }
-data Advice is Json { action: Text }
+data Advice is Json { action: Text, reason: Text }
 data Recorded is Json { session: Session, next: Advice }
+data SoreStyle { style: Text, state: Text }
+data Avoiding is Json { passes: List<Climb>, styles: List<SoreStyle> }
 
 const most_climbs = 1_000
 const most_moves = 40
@@ -75,6 +77,9 @@ fn check_old_store(head: web.Client) {
   check_tally(head, sandbag.id, 3, harder_than_rated: true)
   check_tally(head, suspect.id, 2, harder_than_rated: false)
 
+  avoided = signed_in("ann").get_json<Avoiding>("/me/avoiding")
+  if avoided != Avoiding { passes: [], styles: [] } { panic("an old record avoids something") }
+
   // Dee is in her first session, and Cat is past hers.
   _ = fall(signed_in("dee"), suspect.id, 1)
   check_tally(head, suspect.id, 3, harder_than_rated: false)
@@ -101,6 +106,28 @@ fn fill_wall(head: web.Client) -> List<Text> {
   panic("the wall took too many climbs")
 }
 
+fn put(climber: web.Client, path: Url, body: Str) {
+  _ = climber.request(path, web.Request { method: "PUT", body: :bytes("application/json", body) })
+}
+
+// She rests the wall's only style, and passes on every climb. Returns what she then avoids.
+fn avoid_everything(climber: web.Client, ids: [Text]) -> Avoiding {
+  put(climber, "/me/sore/overhang", `{"days":90}`)
+  if climber.get_json<Advice>("/me/next").reason != "all_avoided" {
+    panic("a sore move is offered")
+  }
+
+  for id in ids { put(climber, "/me/passes/{id}", `{"reason":"never"}`) }
+
+  avoided = climber.get_json<Avoiding>("/me/avoiding")
+  if avoided.passes.map(climb => climb.id) != ids { panic("her passes are wrong") }
+  if avoided.styles != [SoreStyle { style: "overhang", state: "sore" }] {
+    panic("her styles are wrong")
+  }
+
+  avoided
+}
+
 fn main() {
   io.make_folders("data")
   for (name, bytes) in old_store { io.save("data/{name}", bytes) }
@@ -123,11 +150,15 @@ fn main() {
   flagged = head.get_json<Climbs>("/reports?limit=200")
   if flagged.climbs.is_empty() { panic("no move was flagged") }
 
+  _ = head.post_json<Profile>("/me/profile", `{"level":500}`)
+  avoided = avoid_everything(head, ids)
+
   // It's all really on the disk.
   _ = exec.stop(server, :kill, 0s)
   server = start()
   if ann.get_json<Profile>("/me/profile") != profile { panic("her abilities are lost") }
   if ann.get_json<Session>("/me/session").attempts != most_attempts { panic("attempts are lost") }
+  if head.get_json<Avoiding>("/me/avoiding") != avoided { panic("what she avoids is lost") }
   if head.get_json<Climbs>("/reports?limit=200") != flagged { panic("the tallies are lost") }
   if ann.get_json<Climbs>("/climbs?limit=200").climbs.size != 200 { panic("the wall is lost") }
 
