@@ -32,12 +32,15 @@ pub fn for_viewer(state: State, viewer: Viewer, now: Moment) -> AdviceResponse {
   claim if succeeds { is_sound(result, state, viewer, now) }
 
   climber = access.climber(state, viewer)
-  wall = state.climbs.all_with_key(it => it.is_on_wall, true).to_list().map(((id, climb)) => {
+  describe(coach.advise(climber, wall_for(state, viewer), now))
+}
+
+// The climbs on the wall, oldest first, each with what her record says about it.
+pub fn wall_for(state: State, viewer: Viewer) -> List<Candidate> {
+  state.climbs.all_with_key(it => it.is_on_wall, true).to_list().map(((id, climb)) => {
     progress = access.progress(state, viewer, id)
     Candidate { id, climb, is_topped: progress.is_topped, pass: progress.pass }
   })
-
-  describe(coach.advise(climber, wall, now))
 }
 
 // An offer shows a stored climb that's safe by her stored record, and that she doesn't avoid. She's
@@ -52,19 +55,23 @@ pub spec fn is_sound(advice: AdviceResponse, state: State, viewer: Viewer, now: 
       and offer.climb.name == climb.name
       and offer.climb.moves == climb.moves
       and coach.is_safe_to_offer(climber, offer.climb.id, climb, now)
-      and not coach.avoids(
-        climber,
-        access.stored_progress(state, viewer, offer.climb.id).pass,
-        climb,
-        now,
-      )
-    :rest(rest) => not is_rested or every id: Text {
-      if state.climbs.row(id) is some(climb) and coach.is_safe_to_offer(climber, id, climb, now) {
-        rest.reason == "all_avoided"
-          and coach.avoids(climber, access.stored_progress(state, viewer, id).pass, climb, now)
+      and not avoids(state, viewer, climber, offer.climb.id, now)
+    :rest(rest) if rest.reason == "all_avoided" => is_rested
+      and any id: Text { is_safe(state, climber, id, now) }
+      and every id: Text {
+        not is_safe(state, climber, id, now) or avoids(state, viewer, climber, id, now)
       }
-    }
+    :rest(_) => not is_rested or every id: Text { not is_safe(state, climber, id, now) }
   }
+}
+
+spec fn is_safe(state: State, climber: Climber, id: Text, now: Moment) -> Bool {
+  state.climbs.row(id) is some(climb) and coach.is_safe_to_offer(climber, id, climb, now)
+}
+
+spec fn avoids(state: State, viewer: Viewer, climber: Climber, id: Text, now: Moment) -> Bool {
+  pass = access.stored_progress(state, viewer, id).pass
+  state.climbs.row(id) is some(climb) and coach.avoids(climber, pass, climb, now)
 }
 
 // She's sent home just when she has used her attempts. A timed rest leaves her rested and no

@@ -112,12 +112,14 @@ pub fn record(edit climber: Climber, attempt: Attempt, now: Moment) -> List<Chan
     attempt.touches(style) or climber.skills.of(style) == before.of(style)
   }
 
-  // Only a fall costs her ability, only in that move's style, and not if she fell from tiredness.
+  // Only a fall costs her ability, only in that move's style, and not if she fell from tiredness
+  // or the style is sore.
   claim every style: Style {
     if climber.skills.of(style).ability < before.of(style).ability {
       attempt.fell_on?.style == style
         and climber.last_session.last_fall is some(fall)
-        and fall.cause is not :tiredness
+        and fall.cause is :technique | :slip
+        and not (old climber).has_sore(style, now)
     }
   }
 

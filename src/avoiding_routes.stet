@@ -4,8 +4,10 @@ import json { Json }
 import server/http { Request, Response, SignedIn }
 import server/verbs { Verbs }
 import ./access { Viewer }
+import ./advice_response
 import ./climbers { Climber, Progress }
 import ./climbs { Style }
+import ./coach { Candidate }
 import ./passes { Pass, Reason }
 import ./present
 import ./soreness { Days, Soreness }
@@ -25,16 +27,28 @@ pub data AvoidingResponse is Json { passes: List<PassResponse>, styles: List<Sty
 
 fn whole_seconds(time: Duration) -> Int { time.round_up(1s).seconds() }
 
-fn describe_style(style: Style, marked: Soreness, now: Moment) -> StyleResponse? {
-  match try marked.stage(now) {
-    :sore(left) => StyleResponse { style, state: "sore", seconds_left: whole_seconds(left) }
-    :easing(left) => StyleResponse {
-      style,
-      state: "easing",
-      seconds_left: whole_seconds(left),
-      moves_left: marked.moves_left(),
+fn describe_passes(wall: [Candidate], now: Moment) -> List<PassResponse> {
+  wall.filter_map(candidate => {
+    pass = try candidate.pass
+    if not pass.is_in_force(now) { return none }
+    seconds_left = pass.time_left(now).map(left => whole_seconds(left))
+    PassResponse { id: candidate.id, name: candidate.climb.name, reason: pass.reason, seconds_left }
+  })
+}
+
+fn describe_styles(climber: Climber, now: Moment) -> List<StyleResponse> {
+  Style.all.filter_map(style => {
+    marked = try climber.soreness.get(style)
+    match try marked.stage(now) {
+      :sore(left) => StyleResponse { style, state: "sore", seconds_left: whole_seconds(left) }
+      :easing(left) => StyleResponse {
+        style,
+        state: "easing",
+        seconds_left: whole_seconds(left),
+        moves_left: marked.moves_left(),
+      }
     }
-  }
+  })
 }
 
 fn show_avoiding(caller: SignedIn<Text>) -> AvoidingResponse {
@@ -44,17 +58,8 @@ fn show_avoiding(caller: SignedIn<Text>) -> AvoidingResponse {
 
 pub fn avoiding_of(state: State, viewer: Viewer, now: Moment) -> AvoidingResponse {
   climber = access.climber(state, viewer)
-  wall = state.climbs.all_with_key(it => it.is_on_wall, true).to_list()
-  in_force = wall.filter_map(((id, climb)) => {
-    pass = try access.progress(state, viewer, id).pass
-    if not pass.is_in_force(now) { return none }
-    seconds_left = pass.time_left(now).map(left => whole_seconds(left))
-    PassResponse { id, name: climb.name, reason: pass.reason, seconds_left }
-  })
-
-  styles =
-    Style.all.filter_map(style => describe_style(style, try climber.soreness.get(style), now))
-  AvoidingResponse { passes: in_force, styles }
+  wall = advice_response.wall_for(state, viewer)
+  AvoidingResponse { passes: describe_passes(wall, now), styles: describe_styles(climber, now) }
 }
 
 // A change's reply is kept for repeats, and the lists go stale, so they're read once it's saved.

@@ -34,7 +34,15 @@ pub fn Climber.stage_of(self, style: Style, now: Moment) -> Stage? {
 }
 
 pub fn Climber.is_sore(self, style: Style, now: Moment) -> Bool {
+  claim result == @has_sore(style, now)
+
   @stage_of(style, now) is some(:sore(_))
+}
+
+pub fn Climber.sore_styles(self, now: Moment) -> List<Style> {
+  claim every style: Style { result.has(style) == @has_sore(style, now) }
+
+  Style.all.filter(style => @is_sore(style, now))
 }
 
 // The two stages as README.md gives them, for claims. They share no limit with the code.

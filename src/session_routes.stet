@@ -11,7 +11,7 @@ import ./climbs { Style }
 import ./falls { Cause, Fall }
 import ./present
 import ./sessions { Session }
-import ./state { database, State }
+import ./state { database, keeps_flag, State }
 import ./tallies
 
 pub fn add_routes(edit router: http.Router<Text>) {
@@ -145,6 +145,14 @@ fn save_report(
         == (access.stored_progress(old state, viewer, id).is_topped or report.outcome is :topped)
   }
 
+  // It raises or clears the flag of no move whose style is sore.
+  claim if succeeds and before is some(was) and stored_climb is some(climb) {
+    (old_counts, new_counts) = ((old state).tallies.row(id) else [], state.tallies.row(id) else [])
+    every at in 0..climb.moves.size {
+      if was.has_sore(climb.moves[at].style, now) { keeps_flag(old_counts, new_counts, at) }
+    }
+  }
+
   // It lifts her pass on that climb.
   claim if succeeds { access.stored_progress(state, viewer, id).pass is none }
 
@@ -171,7 +179,8 @@ fn save_report(
   }
 
   var progress = access.progress(state, viewer, id), counts = state.tallies_of(id, climb)
-  sore_styles = Style.all.filter(style => climber.is_sore(style, now))
+  sore_styles = climber.sore_styles(now)
+  prove every at in 0..attempt.reached() { attempt.move_at(at) == climb.moves[at] }
   chances = attempts.record(edit climber, attempt, now)
   is_first = climber.last_session.is_first
   tallies.count_attempt(edit counts, edit progress, attempt, chances, is_first, sore_styles)

@@ -60,7 +60,7 @@ fn counts_once(before: State, after: State, viewer: Viewer, climb_id: Str) -> Bo
   }
 }
 
-fn keeps_flag(was: [Tally], now: [Tally], at: Size) -> Bool {
+pub fn keeps_flag(was: [Tally], now: [Tally], at: Size) -> Bool {
   (now.get(at) else empty_tally).is_harder_than_rated()
     == (was.get(at) else empty_tally).is_harder_than_rated()
 }
