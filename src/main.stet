@@ -3,6 +3,7 @@
 // What must never happen, and what stops it:
 // - A fall teaches something about the moves above it. An `Attempt` doesn't hold them.
 // - A climb is offered that's been removed, is hard for a cold climber or is past her limits.
+//   Or she's passing on it, or it has a move in a sore style or a hard move in an easing one.
 //   A route can get an offer only from `advice_response.current`, which claims that none is.
 // - A fall from tiredness lowers an ability, or a slip lowers one by over 30 points.
 //   `attempts.record` claims that neither does, and `State.rules` refuses both.
@@ -13,6 +14,8 @@
 //   refuses that too, and a blank name.
 // - A climber counts twice on one move. `State.rules` ties each count to her saved progress.
 // - A report from her first session raises or clears a flag. `State.rules` refuses that.
+// - A fall in a sore style lowers an ability, or raises or clears that move's flag. `State.rules`
+//   refuses both.
 // - Someone reads or changes another climber's record. The claim below and `State.rules` stop that,
 //   and src/privacy.stet proves that no GET depends on it.
 // - The gym loses its last head setter. `State.rules` refuses that, and package.stet rules out the
