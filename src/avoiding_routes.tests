@@ -359,7 +359,7 @@ test "none of the routes is an attempt, or starts or prolongs a session" {
 // This runs many times, with the server's tasks in different orders.
 test "when her writes arrive together, none undoes another" {
   with_wall(wall => {
-    ann = wall.warm_climber("ann")
+    ann = new_climber("ann", 500)
     statuses = simulate(only: [], () => tasks.map_index(4, at => {
       reply = match at {
         0 => fall(ann, wall.edge, 1)
@@ -373,7 +373,7 @@ test "when her writes arrive together, none undoes another" {
 
     expect statuses == [201, 200, 200, 200]
     expect avoiding(ann).int_at("passes.size") == 1 and avoiding(ann).int_at("styles.size") == 2
-    expect ann.get("/me/session").int_at("attempts") == 2
+    expect ann.get("/me/session").int_at("attempts") == 1
   })
 }
 
