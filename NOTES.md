@@ -1,7 +1,14 @@
 # Notes
 
 ## Open questions
-None.
+- **Should a project ever override rules 2, 3, 4 or 11?** Its ticket offers it to a rested climber
+  "ahead of any other climb", and names none of those rules, so here they all outrank it. It isn't
+  offered while it's hard and she's cold, past either of her limits, once it's removed, or while a
+  pass or a sore or easing style rules it out. She then gets the usual advice, with no word of why, and
+  it's still her project. The only limit that it lifts is the one on moves over 100 points above her.
+- **Should a removed climb stop being her project?** The ticket doesn't say. Here it stays until she
+  drops or replaces it, or reports a top in the hour when it still takes reports. She may even name
+  one, though a pass on one gets 409. It's never offered.
 
 ## Rules that must always hold
 1. A fall says nothing about the moves above it, either about me or about those moves.
@@ -17,6 +24,8 @@ None.
 11. I'm never offered a climb that I'm passing on, any move in a sore style, or a hard move in an
     easing one.
 12. A fall in a sore style never lowers my abilities, and never raises or clears that move's flag.
+13. Once I top my project, it's no longer my project, unless I name it again.
+14. Naming or dropping a project never changes my abilities or my session.
 
 ## Other rules
 The owner has decided these:
@@ -31,6 +40,7 @@ The owner has decided these:
 - A move has one style, the one that decides it.
 - Her passes and her sore or easing styles are part of her record, so rule 7 covers them. Setting or
   lifting one isn't an attempt, and never starts or prolongs a session.
+- Her project is part of her record too. Naming or dropping it isn't an attempt either.
 
 The rest:
 - An attempt is recorded even if it goes against the advice or her limits, and any move that she
@@ -52,6 +62,10 @@ The rest:
 - A removed climb can't be passed on, even in the hour when it still takes reports.
 - Every move that she holds in an easing style counts toward its 12, even a hard one, one below a
   fall, or one that she has held before.
+- Naming a project doesn't lift her pass on it, and passing on it doesn't drop it.
+- A project that isn't hard for her is offered even before she's warm.
+- Naming or dropping a project isn't done again for a repeat under the same `Idempotency-Key`, which
+  gets her project as it is now.
 - Of two climbs that suit her equally, the older is offered.
 - A move's tally counts what happened the first time that each climber reached it.
 - A move is flagged once it has stopped at least 3 climbers, and the excess over what was expected
