@@ -54,6 +54,8 @@ remove her, and writes have no rate limit. So made-up accounts can do harm:
 | `PUT /me/passes/:id`, `DELETE /me/passes/:id` | Member | Passes on a climb for a `reason`, or lifts her pass. Passing on a removed climb gets 409 `removed` |
 | `PUT /me/sore/:style`, `DELETE /me/sore/:style` | Member | Marks a style as sore for 1 to 90 `days`, or ends its soreness and easing |
 | `GET /me/avoiding` | Member | Her `passes`, and her sore or easing `styles`. The four writes above return this too |
+| `PUT /me/project/:id`, `DELETE /me/project` | Member | Makes a climb her project in place of any other, or drops it. Neither takes a body |
+| `GET /me/project` | Member | The `id` and `name` of her `project`, or `{}` if she has none. The two writes above return this too |
 | `GET /climbs`, `GET /climbs/:id` | Member | The wall, or any one climb |
 | `POST /climbs` | Setter | Adds a climb with a `name` of up to 200 bytes that isn't blank, and 1 to 40 `moves`. The wall holds 1,000 |
 | `DELETE /climbs/:id` | Setter | Takes a climb off the wall |

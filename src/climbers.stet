@@ -23,6 +23,7 @@ pub data Climber {
   last_attempt_at: Moment? = none,
   last_session: Session = Session {},      // as her last attempt left it
   soreness: Map<Style, Soreness> = Map(),  // Some of these may have run out.
+  project: Text? = none,                   // the climb's id
 }
 
 // Returns none if the style is neither sore nor easing.

@@ -64,3 +64,7 @@ pub fn pass_on(climber: TestClient, climb_id: Str, reason: Str) -> Reply {
 pub fn mark_sore(climber: TestClient, style: Str, days: Int) -> Reply {
   climber.put("/me/sore/{style}", json.object().put("days", days).finish())
 }
+
+pub fn name_project(climber: TestClient, climb_id: Str) -> Reply {
+  climber.put("/me/project/{climb_id}", "")
+}

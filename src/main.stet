@@ -38,6 +38,7 @@ import ./avoiding_routes
 import ./climber_routes
 import ./coach
 import ./privacy
+import ./project_routes
 import ./report_routes
 import ./session_routes
 import ./state { database }
@@ -54,6 +55,7 @@ fn add_routes(edit router: http.Router<Text>) {
   accounts.add_routes(edit router)
   avoiding_routes.add_routes(edit router)
   climber_routes.add_routes(edit router)
+  project_routes.add_routes(edit router)
   report_routes.add_routes(edit router)
   session_routes.add_routes(edit router)
   wall_routes.add_routes(edit router)

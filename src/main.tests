@@ -16,6 +16,7 @@ fn set_up_customer(name: Str) -> Customer {
   _ = fall(owner, ladder, 2)
   _ = pass_on(owner, ladder, "not_today")
   _ = gym.mark_sore(owner, "crimp", 1)
+  _ = gym.name_project(owner, ladder)
   Customer {
     people: [owner],
     staff: [head],
@@ -32,6 +33,7 @@ test "each route keeps climbers apart" {
     :shared_input("POST /climbs/:id/attempts", "id"),
     :shared_input("PUT /me/passes/:id", "id"),
     :shared_input("DELETE /me/passes/:id", "id"),
+    :shared_input("PUT /me/project/:id", "id"),
   ])
 }
 
@@ -55,6 +57,16 @@ test "nobody can tell what Ann avoids, not even a setter" {
     outsiders = [head, bo, anonymous()]
     _ = worlds.secretly(owner: ann, outsiders, () => pass_on(ann, id, "never"))
     _ = worlds.secretly(owner: ann, outsiders, () => gym.mark_sore(ann, "crimp", 7))
+  })
+}
+
+test "nobody can tell what Ann's project is, not even a setter" {
+  two_worlds.run(with_server, worlds => {
+    (ann, bo, head) = (new_climber("ann", 400), new_climber("bo", 400), log_in("head"))
+    id = set_climb(head, "Ladder", :crimp, [100, 100])
+    outsiders = [head, bo, anonymous()]
+    _ = worlds.secretly(owner: ann, outsiders, () => gym.name_project(ann, id))
+    expect fall(bo, id, 2).status() == 201
   })
 }
 

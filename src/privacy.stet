@@ -7,6 +7,7 @@ import ./advice_response { AdviceResponse }
 import ./avoiding_routes { AvoidingResponse }
 import ./climber_routes { ProfileResponse }
 import ./climbers { Climber, Progress }
+import ./project_routes { ProjectResponse }
 import ./report_routes { ClimbReport, ReportsResponse }
 import ./session_routes { SessionResponse }
 import ./state { State }
@@ -18,6 +19,7 @@ pub type Get =
   | session(Moment)
   | next(Moment)
   | avoiding(Moment)
+  | project
   | climbs(ClimbsWanted)
   | climb(Text)
   | reports(ClimbsWanted)
@@ -28,6 +30,7 @@ type Reply =
   | session(SessionResponse)
   | next(AdviceResponse)
   | avoiding(AvoidingResponse)
+  | project(ProjectResponse)
   | climbs(ClimbsResponse)
   | climb(ClimbResponse)
   | reports(ReportsResponse)
@@ -40,6 +43,7 @@ fn reply_to(state: State, viewer: Viewer, get: Get) -> Reply {
     :session(now) => :session(session_routes.session_of(state, viewer, now))
     :next(now) => :next(advice_response.for_viewer(state, viewer, now))
     :avoiding(now) => :avoiding(avoiding_routes.avoiding_of(state, viewer, now))
+    :project => :project(project_routes.project_of(state, viewer))
     :climbs(wanted) => :climbs(wall_routes.climbs_page(state, wanted))
     :climb(id) => :climb(wall_routes.one_climb(state, id))
     :reports(wanted) => :reports(report_routes.reports_page(state, wanted))

@@ -1,0 +1,53 @@
+// The routes for a climber's project: the one climb that she comes back to until she tops it.
+import error
+import json { Json }
+import server/http { Request, Response, SignedIn }
+import server/verbs { Verbs }
+import ./access { Viewer }
+import ./climbers { Climber }
+import ./state { database, State }
+
+pub fn add_routes(edit router: http.Router<Text>) {
+  router.read("GET /me/project", show_project)
+  router.write("PUT /me/project/:id", name_project)
+  router.write("DELETE /me/project", drop_project)
+}
+
+pub data NamedClimb { id: Text, name: Text }
+pub data ProjectResponse is Json { project: NamedClimb? }
+
+fn show_project(caller: SignedIn<Text>, request: Request) -> ProjectResponse {
+  database.read(request, state => project_of(state, access.viewer_for(caller)))
+}
+
+pub fn project_of(state: State, viewer: Viewer) -> ProjectResponse {
+  id = access.climber(state, viewer).project else return ProjectResponse { project: none }
+  climb = state.climbs.get(id) else panic("a climb is never erased")
+  ProjectResponse { project: NamedClimb { id, name: climb.name } }
+}
+
+fn name_project(caller: SignedIn<Text>, request: Request, id: Text) -> Response {
+  change_project(caller, request, id)
+}
+
+fn drop_project(caller: SignedIn<Text>, request: Request) -> Response {
+  change_project(caller, request, none)
+}
+
+fn change_project(caller: SignedIn<Text>, request: Request, project: Text?) -> Response {
+  saved = database.write(request, caller, (state, tx) => {
+    set_project(edit state, access.writer_for(tx), project)
+    http.empty(204)
+  })
+
+  // A change's reply is kept for repeats, and her project may have changed by then.
+  response = http.json_of(200, show_project(caller, request))
+  if saved.is_repeat { response.as_repeat() } else { response }
+}
+
+// Replaces her project, or with none, drops it.
+fn set_project(edit state: State, viewer: Viewer, project: Text?) {
+  climber = access.climber(state, viewer)
+  if project is some(id) { _ = error.found(state.climbs.get(id)) }
+  access.save_climber(edit state, viewer, Climber { ..climber, project })
+}
