@@ -97,7 +97,7 @@ fn describe(advice: Advice) -> AdviceResponse {
 
   match advice {
     :rest(rest) => :rest(describe_rest(rest))
-    :offer(offer) if offer.is_retry() => :retry(describe_offer(offer))
+    :offer(offer) if offer.is_retry => :retry(describe_offer(offer))
     :offer(offer) => :climb(describe_offer(offer))
   }
 }

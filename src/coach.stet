@@ -12,6 +12,7 @@ pub data Candidate { id: Text, climb: Climb, is_topped: Bool = false, pass: Pass
 
 // From the most pressing to the least.
 pub type Purpose =
+  | project        // She named it.
   | second_chance  // The fall wasn't for lack of technique, so the climb is still the right one.
   | warm_up
   | practice  // It has an easier move in the style that stopped her.
@@ -20,9 +21,12 @@ pub type Purpose =
 
 pub Purpose is Json
 
-pub data Offer { candidate: Candidate, purpose: Purpose, top_chance: Chance }
-
-pub fn Offer.is_retry(self) -> Bool { @purpose is :second_chance | :only_option }
+pub data Offer {
+  candidate: Candidate,
+  purpose: Purpose,
+  top_chance: Chance,
+  is_retry: Bool,  // Her last attempt in this session was a fall on this climb.
+}
 
 pub type Rest =
   | limit_reached
@@ -61,9 +65,9 @@ pub fn advise(climber: Climber, wall: [Candidate], now: Moment) -> Advice {
         candidate => is_allowed(climber, session, candidate)
           and not is_avoided(climber, candidate, now)
       )
-      .min_by(candidate => rank(session, appraise(climber.skills, session, candidate)))
+      .min_by(candidate => rank(session, appraise(climber, session, candidate)))
     else return :rest(why_nothing_is_left(climber, session, wall))
-  :offer(appraise(climber.skills, session, best))
+  :offer(appraise(climber, session, best))
 }
 
 fn why_nothing_is_left(climber: Climber, session: Session, wall: [Candidate]) -> Rest {
@@ -82,7 +86,7 @@ pub spec fn is_safe_to_offer(climber: Climber, id: Text, climb: Climb, now: Mome
 
   climb.removed_at is none and has_attempts_left and every move in climb.moves {
     ability = climber.skills.of(move.style).ability
-    move.difficulty <= ability + 100
+    (move.difficulty <= ability + 100 or climber.project == id)
       and (is_warm or move.difficulty <= ability - 150 or move.difficulty <= 100)
   }
 }
@@ -130,7 +134,8 @@ const easy_margin = 150
 // These moves are easy for anyone, or a beginner would have nothing to warm up on.
 const beginner_difficulty = 100
 
-// She'd hold a move that's any further above her less than one time in thirteen.
+// She'd hold a move that's any further above her less than one time in thirteen. Only her project
+// may have one.
 const furthest_reach = 100
 
 fn is_hard(abilities: Skills, move: Move) -> Bool {
@@ -141,7 +146,8 @@ fn is_allowed(climber: Climber, session: Session, candidate: Candidate) -> Bool 
   moves = candidate.climb.moves
   candidate.climb.is_on_wall()
     and session.attempts_on(candidate.id) < climber.limits.per_climb
-    and moves.all(move => climber.skills.margin(move) >= -furthest_reach)
+    and (climber.project == candidate.id
+      or moves.all(move => climber.skills.margin(move) >= -furthest_reach))
     and (session.is_warm() or not moves.any(move => is_hard(climber.skills, move)))
 }
 
@@ -154,20 +160,18 @@ fn is_avoided(climber: Climber, candidate: Candidate, now: Moment) -> Bool {
   })
 }
 
-fn appraise(abilities: Skills, session: Session, candidate: Candidate) -> Offer {
-  top_chance = chance_of_topping(abilities, session, candidate.climb.moves)
+fn appraise(climber: Climber, session: Session, candidate: Candidate) -> Offer {
+  top_chance = chance_of_topping(climber.skills, session, candidate.climb.moves)
+  is_retry = session.last_fall is some(last) and last.climb_id == candidate.id
   purpose: Purpose = match session.last_fall {
-    some(fall) if fall.climb_id == candidate.id => if fall.cause is :technique {
-      :only_option
-    } else {
-      :second_chance
-    }
+    _ if climber.project == candidate.id => :project
+    some(fall) if is_retry => if fall.cause is :technique { :only_option } else { :second_chance }
     _ if not session.is_warm() => :warm_up
-    some(fall) if is_practice(abilities, fall, candidate.climb, top_chance) => :practice
+    some(fall) if is_practice(climber.skills, fall, candidate.climb, top_chance) => :practice
     else => :challenge
   }
 
-  Offer { candidate, purpose, top_chance }
+  Offer { candidate, purpose, top_chance, is_retry }
 }
 
 // This counts her fatigue now, and what each move would add to it.

@@ -1,5 +1,5 @@
 import server/scenarios { Reply, TestClient, anonymous, kill, start, wait }
-import ./gym { log_in, new_climber, set_climb, sign_up, top, with_server }
+import ./gym { fall, log_in, new_climber, set_climb, sign_up, top, with_server }
 
 with scenarios
 
@@ -43,6 +43,15 @@ fn project(climber: TestClient) -> Text? {
   reply = climber.get("/me/project")
   if reply.body == `{}` { none } else { reply.text_at("project.name") }
 }
+
+// The action and the reason, and then any climb's name.
+fn advice(climber: TestClient) -> Text {
+  next = climber.get("/me/next")
+  summary = "{next.text_at("action")} {next.text_at("reason")}"
+  if next.text_at("action") == "rest" { summary } else { "{summary} {next.text_at("climb.name")}" }
+}
+
+fn top_percent(climber: TestClient) -> Int { climber.get("/me/next").int_at("top_percent") }
 
 test "she names a project in place of any other, and can drop it, even if she has none" {
   with_wall(wall => {
@@ -130,5 +139,108 @@ test "none of the routes is an attempt, or starts or prolongs a session" {
 
     wait(3h - 5m)
     expect ann.get("/me/session").int_at("attempts") == 0
+  })
+}
+
+test "she's offered her project in place of a challenge, and nobody else is" {
+  with_wall(wall => {
+    (bo, ann) = (wall.warm_climber("bo"), wall.warm_climber("ann"))
+    expect project(ann) is none and advice(ann) == "climb challenge Edge"
+    _ = gym.name_project(ann, wall.prow)
+    expect advice(ann) == "climb project Prow" and top_percent(ann) == 11
+    expect ann.get("/me/session").int_at("attempts") == 1
+    expect project(bo) is none and advice(bo) == "climb challenge Edge"
+  })
+}
+
+test "she's offered a project that's far above her, until she drops it" {
+  with_wall(wall => {
+    ann = wall.warm_climber("ann")
+    for id in [wall.prow, wall.roof] { _ = gym.name_project(ann, id) }
+    expect advice(ann) == "climb project Roof" and top_percent(ann) == 2
+    _ = ann.delete("/me/project")
+    expect advice(ann) == "climb challenge Edge"
+  })
+}
+
+test "after a fall off her project, she rests and then retries it, ahead of practice" {
+  with_wall(wall => {
+    ann = wall.warm_climber("ann")
+    _ = gym.name_project(ann, wall.prow)
+    reply = fall(ann, wall.prow, 2)
+    expect reply.text_at("fall.cause") == "technique"
+    expect ann.get("/me/profile").int_at("abilities.overhang") == 496
+    expect reply.json_at("next") == `{"action":"rest","reason":"recovering","seconds":130}`
+    expect wall.head.get("/reports/{wall.prow}").int_at("moves.1.stopped") == 1
+
+    wait(5m)
+    expect advice(ann) == "retry project Prow" and top_percent(ann) == 9
+    _ = ann.delete("/me/project")
+    expect advice(ann) == "climb practice Bulge"
+  })
+}
+
+test "a report's reply offers her project ahead of a second chance" {
+  with_wall(wall => {
+    ann = wall.warm_climber("ann")
+    _ = gym.name_project(ann, wall.prow)
+    reply = fall(ann, wall.rail, 1)
+    expect reply.text_at("fall.cause") == "slip"
+    expect reply.json_at("next") == ann.get("/me/next").body and advice(ann) == "climb project Prow"
+    _ = ann.delete("/me/project")
+    expect advice(ann) == "retry second_chance Rail"
+  })
+}
+
+test "after a restart and a night, she warms up and is offered her project afresh" {
+  with_wall(wall => {
+    ann = wall.warm_climber("ann")
+    _ = gym.name_project(ann, wall.prow)
+    _ = fall(ann, wall.prow, 2)
+    kill()
+    start([])
+    wait(24h)
+    expect advice(ann) == "climb warm_up Ladder"
+    wall.warm_up(ann)
+    expect advice(ann) == "climb project Prow" and top_percent(ann) == 10
+  })
+}
+
+test "her project gives way to her limit on one climb, until her next session" {
+  with_wall(wall => {
+    ann = wall.warm_climber("ann")
+    _ = gym.name_project(ann, wall.roof)
+    for action in ["climb", "retry", "retry", "retry"] {
+      expect advice(ann) == "{action} project Roof"
+      _ = fall(ann, wall.roof, 1)
+      wait(5m)
+    }
+
+    expect advice(ann) == "climb challenge Edge" and project(ann) == "Roof"
+    wait(3h)
+    wall.warm_up(ann)
+    expect advice(ann) == "climb project Roof"
+  })
+}
+
+test "naming a project doesn't lift her pass on it, and it's offered once that runs out" {
+  with_wall(wall => {
+    ann = wall.warm_climber("ann")
+    _ = gym.pass_on(ann, wall.roof, "busy")
+    _ = gym.name_project(ann, wall.roof)
+    expect advice(ann) == "climb challenge Edge"
+    wait(10m)
+    expect advice(ann) == "climb project Roof"
+  })
+}
+
+test "a removed climb stays her project, and can be named, but is never offered" {
+  with_wall(wall => {
+    ann = wall.warm_climber("ann")
+    _ = gym.name_project(ann, wall.prow)
+    for id in [wall.prow, wall.roof] { expect wall.head.delete("/climbs/{id}").status() == 204 }
+    expect project(ann) == "Prow" and advice(ann) == "climb challenge Edge"
+    expect gym.name_project(ann, wall.roof).text_at("project.name") == "Roof"
+    expect advice(ann) == "climb challenge Edge"
   })
 }
