@@ -88,9 +88,9 @@ fn after_try(take session: Session, margin: Int) -> Session {
 // A fall from tiredness shows that she's more tired than was thought, by this much.
 const unseen_fatigue = 20
 
-// Updates her abilities and her session. Returns her chance of holding each move that she touched,
-// for the tallies. That leaves out what this attempt taught, or a lucky hold would make the next
-// move look as if it should have been easy.
+// Updates her abilities and her session, and ends her project if she topped it. Returns her chance
+// of holding each move that she touched, for the tallies. That leaves out what this attempt taught,
+// or a lucky hold would make the next move look as if it should have been easy.
 pub fn record(edit climber: Climber, attempt: Attempt, now: Moment) -> List<Chance> {
   spec before = (old climber).skills
   spec session_before = (old climber).session_at(now)
@@ -228,6 +228,7 @@ pub fn record(edit climber: Climber, attempt: Attempt, now: Moment) -> List<Chan
   session.count_attempt(attempt.climb_id)
   session.moves_held += attempt.held.size
   climber.count_easing_moves(attempt.held, now)
+  if attempt.fell_on is none and climber.project == attempt.climb_id { climber.project = none }
   climber.last_session = session
   climber.last_attempt_at = now
   chances

@@ -110,5 +110,17 @@ pub fn Climber.can_follow(self, earlier: Climber?, now: Moment) -> Bool {
     })
 }
 
+// Whether her project may be what it is, in a record that follows `earlier`. An attempt ends it if
+// she topped it, and otherwise leaves it alone. So a change that names or drops one is no attempt.
+pub fn Climber.project_can_follow(self, earlier: Climber?, now: Moment) -> Bool {
+  was = earlier else return true
+  if (@last_attempt_at, @last_session) == (was.last_attempt_at, was.last_session) { return true }
+
+  is_topped = was.project is some(id)
+    and @last_session.attempts_on(id) > was.session_at(now).attempts_on(id)
+    and @last_session.last_fall is none
+  if is_topped { @project is none } else { @project == was.project }
+}
+
 // How far she has ever got on one climb, and her pass on it, which may have run out.
 pub data Progress { furthest_move: Size = 0, is_topped: Bool = false, pass: Pass? = none }

@@ -16,6 +16,8 @@
 // - A report from her first session raises or clears a flag. `State.rules` refuses that.
 // - A fall in a sore style lowers an ability, or raises or clears that move's flag. `State.rules`
 //   refuses both.
+// - A project outlasts her topping it, or naming or dropping one changes her abilities or her
+//   session. `State.rules` refuses both.
 // - Someone reads or changes another climber's record. The claim below and `State.rules` stop that,
 //   and src/privacy.stet proves that no GET depends on it.
 // - The gym loses its last head setter. `State.rules` refuses that, and package.stet rules out the

@@ -87,11 +87,12 @@ test "her project is her own, and outlasts her other writes, a restart and the s
   })
 }
 
-test "an unknown climb leaves her project as it was" {
+test "an unknown climb, or a top that's refused, leaves her project as it was" {
   with_wall(wall => {
     ann = wall.warm_climber("ann")
     _ = gym.name_project(ann, wall.prow)
     expect gym.name_project(ann, "unknown").status() == 404 and project(ann) == "Prow"
+    expect top(ann, wall.prow, 1).status() == 400 and project(ann) == "Prow"
   })
 }
 
@@ -242,5 +243,38 @@ test "a removed climb stays her project, and can be named, but is never offered"
     expect project(ann) == "Prow" and advice(ann) == "climb challenge Edge"
     expect gym.name_project(ann, wall.roof).text_at("project.name") == "Roof"
     expect advice(ann) == "climb challenge Edge"
+  })
+}
+
+test "topping her project ends it, but topping another climb or repeating the report doesn't" {
+  with_wall(wall => {
+    ann = wall.warm_climber("ann")
+    _ = gym.name_project(ann, wall.roof)
+    expect top(ann, wall.rail, 1).text_at("next.climb.name") == "Roof"
+    wait(5m)
+    keyed = ann.with_header("idempotency-key", "key-1")
+    expect top(keyed, wall.roof, 1).status() == 201 and project(ann) is none
+    wait(5m)
+    expect advice(ann) == "climb challenge Edge"
+
+    _ = gym.name_project(ann, wall.roof)
+    repeat = top(keyed, wall.roof, 1)
+    expect project(ann) == "Roof" and repeat.json_at("next") == ann.get("/me/next").body
+    expect advice(ann) == "climb project Roof" and top_percent(ann) == 29
+    expect top(ann, wall.roof, 1).status() == 201 and project(ann) is none
+  })
+}
+
+test "a top ends a project that she's passing on, or that has just been removed" {
+  with_wall(wall => {
+    ann = wall.warm_climber("ann")
+    _ = gym.name_project(ann, wall.rail)
+    if each(true, false) {
+      expect gym.pass_on(ann, wall.rail, "never").status() == 200
+    } else {
+      expect wall.head.delete("/climbs/{wall.rail}").status() == 204
+    }
+
+    expect top(ann, wall.rail, 1).text_at("next.climb.name") == "Edge" and project(ann) is none
   })
 }

@@ -125,6 +125,17 @@ pub State is saved_state.Stored {
       tx.keeps_rule("only an attempt changes her abilities or her session", by_attempt)
     proved require kept_by_attempt
 
+    ends_when_topped = climbers.all_changes(before.climbers, (_, old_row, new_row) => {
+      changed = access.own_record(new_row, viewer) else return true
+      changed.project_can_follow(access.own_record(old_row, viewer), tx.now)
+    })
+
+    kept_project = tx.keeps_rule(
+      "an attempt ends her project if she topped it, and otherwise leaves it alone",
+      ends_when_topped,
+    )
+    proved require kept_project
+
     counted_once = tallies.all_changes(
       before.tallies,
       (id, _, _) => counts_once(before, after, viewer, id),

@@ -209,6 +209,25 @@ test "only an attempt changes her abilities or her session" {
     == "only an attempt changes her abilities or her session"
 }
 
+test "an attempt ends her project if she topped it, and otherwise leaves it alone" {
+  projects: List<Text?> = [none, "ladder", "gone"]
+  (named, saved, outcome) = (each(projects), each(projects), each(attempts.Outcome.all))
+  var ann = Climber { skills: Skills(400), project: named }
+  var before = State {}, tx = saved_state.fake_tx("ann", Moment.epoch())
+  before.climbers.insert("ann", Private("ann", ann))
+
+  attempt = Attempt.of("ladder", ladder().moves, 1, outcome) else panic("no such move")
+  _ = attempts.record(edit ann, attempt, Moment.epoch())
+  var after = copy before
+  after.climbers.put("ann", Private("ann", Climber { ..ann, project: saved }))
+  saved_state.run_rules(before, after, edit tx)
+
+  rule = "an attempt ends her project if she topped it, and otherwise leaves it alone"
+  right: Text? = if named == "ladder" and outcome is :topped { none } else { named }
+  expect tx.broken_rule.map(broken => "{broken.text()}")
+    == if saved == right { none } else { some(rule) }
+}
+
 // Returns the rule that Ann breaks by raising the ladder's flag, and in another run by clearing it.
 fn broken_by_changing_flag(ann: Climber) -> Text? {
   two_stops = one_stop(800, one_stop(800))
