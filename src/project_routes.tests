@@ -1,4 +1,5 @@
-import server/scenarios { Reply, TestClient, anonymous, kill, start, wait }
+import tasks
+import server/scenarios { Reply, TestClient, anonymous, kill, start, stored_rows, wait }
 import ./gym { fall, log_in, new_climber, set_climb, sign_up, top, with_server }
 
 with scenarios
@@ -276,5 +277,39 @@ test "a top ends a project that she's passing on, or that has just been removed"
     }
 
     expect top(ann, wall.rail, 1).text_at("next.climb.name") == "Edge" and project(ann) is none
+  })
+}
+
+// This runs many times, with the server's tasks in different orders.
+test "when she tops her project as she names another, no write undoes the others" {
+  with_wall(wall => {
+    (ann, bo) = (new_climber("ann", 500), new_climber("bo", 500))
+    _ = gym.name_project(ann, wall.edge)
+    statuses = simulate(only: [], () => tasks.map_index(4, at => {
+      reply = match at {
+        0 => top(ann, wall.edge, 1)
+        1 => gym.name_project(ann, wall.roof)
+        2 => gym.mark_sore(ann, "slab", 1)
+        else => gym.name_project(bo, wall.edge)
+      }
+
+      reply.status()
+    }))
+
+    expect statuses == [201, 200, 200, 200]
+    expect project(ann) == "Roof" and project(bo) == "Edge"
+    expect ann.get("/me/profile").int_at("abilities.crimp") == 560
+    expect ann.get("/me/avoiding").int_at("styles.size") == 1
+  })
+}
+
+test "her project is erased with her account" {
+  with_wall(wall => {
+    ann = new_climber("ann", 500)
+    expect gym.name_project(ann, wall.prow).status() == 200
+    expect ann.delete("/me").status() == 204
+    expect project(new_climber("ann", 500)) is none
+    wait(1m)
+    expect stored_rows("climbers").size == 1
   })
 }

@@ -21,6 +21,7 @@ data Advice is Json { action: Text, reason: Text }
 data Recorded is Json { session: Session, next: Advice }
 data SoreStyle { style: Text, state: Text }
 data Avoiding is Json { passes: List<Climb>, styles: List<SoreStyle> }
+data Project is Json { project: Climb? }
 
 const most_climbs = 1_000
 const most_moves = 40
@@ -64,6 +65,8 @@ fn fall(climber: web.Client, climb_id: Str, reached: Int) -> Recorded {
   climber.post_json<Recorded>("/climbs/{climb_id}/attempts", body)
 }
 
+fn project_id(climber: web.Client) -> Text? { climber.get_json<Project>("/me/project").project?.id }
+
 fn check_tally(head: web.Client, climb_id: Str, stopped: Int, harder_than_rated: Bool) {
   expected = Tally { climbers: stopped, stopped, harder_than_rated }
   if head.get_json<Report>("/reports/{climb_id}").moves != [expected] { panic("a tally is wrong") }
@@ -79,6 +82,7 @@ fn check_old_store(head: web.Client) {
 
   avoided = signed_in("ann").get_json<Avoiding>("/me/avoiding")
   if avoided != Avoiding { passes: [], styles: [] } { panic("an old record avoids something") }
+  if project_id(signed_in("ann")) is not none { panic("an old record has a project") }
 
   // Dee is in her first session, and Cat is past hers.
   _ = fall(signed_in("dee"), suspect.id, 1)
@@ -151,6 +155,10 @@ fn main() {
   if flagged.climbs.is_empty() { panic("no move was flagged") }
 
   _ = head.post_json<Profile>("/me/profile", `{"level":500}`)
+  newest = ids[most_climbs - 1]
+  put(ann, "/me/project/{newest}", "")
+  put(head, "/me/project/{newest}", "")
+  if head.get_json<Advice>("/me/next").reason != "project" { panic("her project isn't offered") }
   avoided = avoid_everything(head, ids)
 
   // It's all really on the disk.
@@ -158,6 +166,7 @@ fn main() {
   server = start()
   if ann.get_json<Profile>("/me/profile") != profile { panic("her abilities are lost") }
   if ann.get_json<Session>("/me/session").attempts != most_attempts { panic("attempts are lost") }
+  if project_id(ann) != newest { panic("her project is lost") }
   if head.get_json<Avoiding>("/me/avoiding") != avoided { panic("what she avoids is lost") }
   if head.get_json<Climbs>("/reports?limit=200") != flagged { panic("the tallies are lost") }
   if ann.get_json<Climbs>("/climbs?limit=200").climbs.size != 200 { panic("the wall is lost") }
