@@ -32,7 +32,19 @@ pub fn for_viewer(state: State, viewer: Viewer, now: Moment) -> AdviceResponse {
   claim if succeeds { is_sound(result, state, viewer, now) }
 
   climber = access.climber(state, viewer)
-  describe(coach.advise(climber, wall_for(state, viewer), now))
+  wall = wall_for(state, viewer)
+
+  // If her project is on the wall, the coach is shown it, with her pass on it.
+  prove if climber.project is some(id)
+      and state.climbs.row(id) is some(climb)
+      and climb.is_on_wall() {
+    pass = access.stored_progress(state, viewer, id).pass
+    any candidate in wall {
+      candidate.id == id and candidate.climb == climb and candidate.pass == pass
+    }
+  }
+
+  describe(coach.advise(climber, wall, now))
 }
 
 // The climbs on the wall, oldest first, each with what her record says about it.
@@ -56,6 +68,8 @@ pub spec fn is_sound(advice: AdviceResponse, state: State, viewer: Viewer, now: 
       and offer.climb.moves == climb.moves
       and coach.is_safe_to_offer(climber, offer.climb.id, climb, now)
       and not avoids(state, viewer, climber, offer.climb.id, now)
+      and puts_project_first(state, viewer, climber, offer, now)
+      and (advice is :retry(_)) == (climber.session_at(now).last_fall?.climb_id == offer.climb.id)
     :rest(rest) if rest.reason == "all_avoided" => is_rested
       and any id: Text { is_safe(state, climber, id, now) }
       and every id: Text {
@@ -72,6 +86,20 @@ spec fn is_safe(state: State, climber: Climber, id: Text, now: Moment) -> Bool {
 spec fn avoids(state: State, viewer: Viewer, climber: Climber, id: Text, now: Moment) -> Bool {
   pass = access.stored_progress(state, viewer, id).pass
   state.climbs.row(id) is some(climb) and coach.avoids(climber, pass, climb, now)
+}
+
+// Another climb is offered only if her project isn't safe, or she avoids it.
+spec fn puts_project_first(
+  state: State,
+  viewer: Viewer,
+  climber: Climber,
+  offer: OfferResponse,
+  now: Moment,
+) -> Bool {
+  id = climber.project else return offer.reason is not :project
+  if offer.climb.id == id { return offer.reason is :project }
+  offer.reason is not :project
+    and (not is_safe(state, climber, id, now) or avoids(state, viewer, climber, id, now))
 }
 
 // She's sent home just when she has used her attempts. A timed rest leaves her rested and no
@@ -92,7 +120,10 @@ spec fn is_right_rest(rest: RestResponse, climber: Climber, now: Moment) -> Bool
 fn describe(advice: Advice) -> AdviceResponse {
   claim match advice {
     :rest(_) => result is :rest(_)
-    :offer(offer) => result is :retry(sent) | :climb(sent) and sent.climb.id == offer.candidate.id
+    :offer(offer) => result is :retry(sent) | :climb(sent)
+      and sent.climb.id == offer.candidate.id
+      and sent.reason == offer.purpose
+      and (result is :retry(_)) == offer.is_retry
   }
 
   match advice {

@@ -187,6 +187,13 @@ pub fn record(edit climber: Climber, attempt: Attempt, now: Moment) -> List<Chan
     }
   }
 
+  // Topping her project ends it, and no other attempt changes it.
+  claim if attempt.fell_on is none and (old climber).project == attempt.climb_id {
+    climber.project is none
+  } else {
+    climber.project == (old climber).project
+  }
+
   claim climber.last_session.attempts_by_climb.size <= session_before.attempts_by_climb.size + 1
   claim climber.last_session.moves_fallen_on.size <= session_before.moves_fallen_on.size + 1
 

@@ -56,6 +56,21 @@ pub fn advise(climber: Climber, wall: [Candidate], now: Moment) -> Advice {
       is_safe_to_offer(climber, candidate.id, candidate.climb, now)
     })
 
+  // Her project comes first whenever it may be offered, and no other climb is called her project.
+  claim if result is :offer(offer) {
+    (offer.purpose is :project) == (climber.project == offer.candidate.id)
+      and every candidate in wall {
+        offer.purpose is :project
+          or climber.project != candidate.id
+          or not is_safe_to_offer(climber, candidate.id, candidate.climb, now)
+          or avoids(climber, candidate.pass, candidate.climb, now)
+      }
+  }
+
+  claim if result is :offer(offer) {
+    offer.is_retry == (climber.session_at(now).last_fall?.climb_id == offer.candidate.id)
+  }
+
   session = climber.session_at(now)
   if session.attempts >= climber.limits.per_session { return :rest(:limit_reached) }
   if not session.is_rested() { return :rest(:recovering(session.rest_needed())) }

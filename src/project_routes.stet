@@ -47,6 +47,20 @@ fn change_project(caller: SignedIn<Text>, request: Request, project: Text?) -> R
 
 // Replaces her project, or with none, drops it.
 fn set_project(edit state: State, viewer: Viewer, project: Text?) {
+  spec before = access.stored_climber(old state, viewer)
+
+  claim succeeds
+    == (before is not none and (if project is some(id) { (old state).climbs.row(id) is not none }))
+
+  // Nothing else in her record changes, and nor do her passes or the setters' figures.
+  claim if succeeds {
+    before is some(was)
+      and access.stored_climber(state, viewer) is some(saved)
+      and identical(saved, Climber { ..was, project })
+  }
+
+  claim identical(state, State { ..old state, climbers: state.climbers })
+
   climber = access.climber(state, viewer)
   if project is some(id) { _ = error.found(state.climbs.get(id)) }
   access.save_climber(edit state, viewer, Climber { ..climber, project })

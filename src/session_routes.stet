@@ -156,6 +156,11 @@ fn save_report(
   // It lifts her pass on that climb.
   claim if succeeds { access.stored_progress(state, viewer, id).pass is none }
 
+  // A climb that she has just topped isn't her project.
+  claim if succeeds and report.outcome is :topped {
+    access.stored_climber(state, viewer) is some(saved) and saved.project != id
+  }
+
   // The receipt has the cause that was saved.
   claim if succeeds {
     access.stored_climber(state, viewer) is some(saved)
