@@ -97,6 +97,8 @@ Advice has an `action` and a `reason`. A retry or a climb also has the `climb` a
 |-|-|-|
 | `rest` | `limit_reached` | She has used the session's attempts. A session ends three hours after its last one |
 | `rest` | `recovering` | She's pumped, for this many more `seconds` |
+| `retry` | `project` | Her project may be offered, and her last attempt in this session was a fall on it |
+| `climb` | `project` | Her project may be offered, and it isn't a retry |
 | `retry` | `second_chance` | She fell from tiredness, soreness or a slip, and the climb may still be offered |
 | `climb` | `warm_up` | She hasn't yet held 12 moves. Half an hour off the wall starts the count again |
 | `climb` | `practice` | She fell from technique, and this has an easier move in that style |
@@ -130,6 +132,22 @@ that style during it. Marking a style sore again starts both stages afresh.
 - `styles` goes in the order of her abilities. Each has the `style`, a `state` of `sore` or `easing`,
   and that stage's `seconds_left`. An easing one also has `moves_left`.
 
+## Projects
+
+Her **project** is one climb that she comes back to until she tops it. She may name any climb, even
+one that she has topped before. It lasts until she drops it, names another, or has a report accepted
+that she topped it. If she then names it again, a repeat of that report doesn't end it.
+
+Once she's rested, it's offered ahead of any other climb, however far above her it is. The coach's
+other promises still hold, so she gets the usual advice, and keeps her project, while:
+
+- it's hard, and she hasn't warmed up
+- she has used her attempts, on it or for the session
+- she's passing on it, or it has a move in a sore style or a hard move in an easing one
+- it has been removed
+
+Her attempts on it teach the coach, and count for the setters, as any others do.
+
 ## How it flags moves
 
 A move is flagged if it stops more climbers than expected. Nobody's true ability is known, so:
@@ -150,10 +168,13 @@ These cover every request that runs to its end, and trust the library's store, r
 
 **Advice**
 - Neither `GET /me/next` nor the reply to a report offers a removed climb, a hard climb before the
-  warm-up, a climb past either of her limits, or one with a move over 100 points above her. Nor do
-  they offer a climb that she's passing on, any move in a sore style, or a hard move in an easing one.
-  That goes by the clock and what's stored when the reply is made, even for a repeated report. If
-  she's rested and any other climb is on the wall, they offer one.
+  warm-up, a climb past either of her limits, or one with a move over 100 points above her that
+  isn't her project. Nor do they offer a climb that she's passing on, any move in a sore style, or a
+  hard move in an easing one. That goes by the clock and what's stored when the reply is made, even
+  for a repeated report. If she's rested and any other climb is on the wall, they offer one.
+- If she's rested and none of that rules her project out, it's the climb that they offer. The `reason`
+  is `project` just when the climb is her project.
+- An offer is a `retry` just when her last attempt in this session was a fall on that climb.
 - She's told `all_avoided` just when her passes and her styles are all that stop an offer.
 - She's told `limit_reached` just when she has used the session's attempts. Otherwise, if she's
   pumped, the `seconds` that she's given are enough to recover and too few to undo her warm-up,
@@ -172,6 +193,7 @@ These cover every request that runs to its end, and trust the library's store, r
 - A fall in a sore style lowers no ability, and teaches nothing beyond the moves that she held.
 - An attempt changes a sore or easing style only by counting the moves that she held in it while it
   was easing.
+- An accepted report that she topped her project ends it, and no other report changes it.
 - The chance that's worked out for each move's flag goes by her abilities when the attempt began, less
   her fatigue at that move. Adding it to the tally is only tested.
 - A tally is flagged just when it meets the rule in NOTES.md. Showing it beside the right move in
@@ -181,6 +203,8 @@ These cover every request that runs to its end, and trust the library's store, r
 every write.
 - While she has a record, her abilities and her session change only along with one more attempt. So
   setting new limits gives her no attempts back. No session grows past 1,000 attempts.
+- An attempt ends her project if she topped it, and otherwise leaves it alone. So a change that names
+  or drops a project leaves her abilities and her session as they were.
 - A move's tally gains a climber just when her saved progress first covers that move. No tally is
   erased or lowered, and her progress isn't lowered either.
 - No flag is raised or cleared by a climber who is in her first session, or for whom that move's
@@ -193,9 +217,9 @@ every write.
 
 **Privacy**
 - A climber's record is read only for her. Changing her record or her progress, which hold her sore
-  styles and her passes, makes no difference to anyone else's reply to a GET, even a setter's, or to a
-  refusal. That covers the routes listed in src/privacy.stet, which are all of today's, and says
-  nothing of timing.
+  styles, her project and her passes, makes no difference to anyone else's reply to a GET, even a
+  setter's, or to a refusal. That covers the routes listed in src/privacy.stet, which are all of
+  today's, and says nothing of timing.
 - That proof stops at the tallies, which her attempts do change. Setters see a tally's two counts and
   its flag, and the figures that come from abilities are private to src/tallies.stet. A setter can
   still learn something from watching the counts, or with made-up accounts. If a fall that should
@@ -206,8 +230,10 @@ every write.
 - That the GET handlers call the functions that the privacy proof covers, that a report's reply has
   the right `fall` and `session`, and how replies are written as JSON.
 - That a pass or a sore style is saved as it was sent, and what `GET /me/avoiding` lists.
+- That the project which is saved is the one that she named, that her other settings and repeated
+  writes leave it alone, and what `GET /me/project` shows.
 - The formulas for risk, fatigue and learning, what an attempt adds to a tally's expected stops, and
-  which of the safe climbs is chosen.
+  which of the safe climbs is chosen when it isn't her project.
 - That a report from a later session does count toward a flag, and that data which an earlier version
   saved still opens and counts.
 - That other climbers can't tell that she has climbed, even by a write, and that a setter can't tell
