@@ -166,27 +166,34 @@ didn't in their first session.
 
 These cover every request that runs to its end, and trust the library's store, routing and sign-in.
 
-**Advice**
-- Neither `GET /me/next` nor the reply to a report offers a removed climb, a hard climb before the
-  warm-up, a climb past either of her limits, or one with a move over 100 points above her that
-  isn't her project. Nor do they offer a climb that she's passing on, any move in a sore style, or a
-  hard move in an easing one. That goes by the clock and what's stored when the reply is made, even
-  for a repeated report. If she's rested and any other climb is on the wall, they offer one.
-- If she's rested and none of that rules her project out, it's the climb that they offer. The `reason`
-  is `project` just when the climb is her project.
+The rules go by what's stored, and abilities are the coach's estimates. **It isn't proved that her
+limits, passes, sore styles and project are saved as she sent them, or that her other writes leave them
+alone.** Nor is it proved that a setter's removal takes the climb off the wall, or that a fall is saved
+against the right climb.
+
+**Advice,** from `GET /me/next` and in the reply to a report, even a repeated one. It goes by the time
+and the data when the reply is made.
+- She's never offered:
+  - a removed climb
+  - a hard climb before she has warmed up
+  - a climb past either of her limits
+  - a move over 100 points above her, unless it's on her project
+  - a climb that she's passing on, any move in a sore style, or a hard move in an easing one
+- If she's rested and that list leaves any climb, she's offered one. If it leaves her project, she's
+  offered that. The `reason` is `project` just when the climb is her project.
 - An offer is a `retry` just when her last attempt in this session was a fall on that climb.
 - She's told `all_avoided` just when her passes and her styles are all that stop an offer.
-- She's told `limit_reached` just when she has used the session's attempts. Otherwise, if she's
-  pumped, the `seconds` that she's given are enough to recover and too few to undo her warm-up,
-  unless the clock has been set back past her last attempt.
+- She's told `limit_reached` just when she has used the session's attempts.
+- A pumped climber who has attempts left is given enough `seconds` to recover, and too few to undo her
+  warm-up. That doesn't hold while the clock is set back past her last attempt.
 
 **Attempts**
-- A report is accepted just when she has a profile, the climb still takes reports, it fits the
-  climb's moves, and her session has fewer than 1,000 attempts. Her record and progress are then
-  saved with it, and her pass on that climb is lifted, unless the store itself fails.
-- Each attempt counts once toward her limits, and only the moves that she held warm her up. After
-  half an hour off the wall, that count starts again from zero.
-- The moves above a fall have no effect on her record, and their tallies don't change.
+- A report is accepted just when she has a profile, the climb still takes reports, the report fits the
+  climb's moves, and her session has fewer than 1,000 attempts. Unless the store itself fails, the
+  attempt is then saved, and her pass on that climb is lifted.
+- Each attempt counts once toward her limits.
+- Only the moves that she held warm her up. After half an hour off the wall, her warm-up starts again.
+- The moves above a fall have no effect on her record, and their counts and flags don't change.
 - A fall's cause is the one in the table above, for the risks that the coach works out.
 - An attempt can lower only her ability in the style that she fell on, and not if the fall is put
   down to tiredness. A slip lowers it by 30 points at most.
@@ -194,46 +201,50 @@ These cover every request that runs to its end, and trust the library's store, r
 - An attempt changes a sore or easing style only by counting the moves that she held in it while it
   was easing.
 - An accepted report that she topped her project ends it, and no other report changes it.
-- The chance that's worked out for each move's flag goes by her abilities when the attempt began, less
-  her fatigue at that move. Adding it to the tally is only tested.
-- A tally is flagged just when it meets the rule in NOTES.md. Showing it beside the right move in
-  the setters' report is only tested.
+
+**Flags**
+- Her chance of holding each move is worked out from her abilities when the attempt began, less her
+  fatigue at that move.
+- A move is flagged just when its figures meet the rule in NOTES.md. Adding up the stops that were
+  expected, and showing the flag beside the right move, are only tested.
 
 **Stored data.** These hold for every route, including any that's added, and are also checked at
 every write.
-- While she has a record, her abilities and her session change only along with one more attempt. So
-  setting new limits gives her no attempts back. No session grows past 1,000 attempts.
-- An attempt ends her project if she topped it, and otherwise leaves it alone. So a change that names
-  or drops a project leaves her abilities and her session as they were.
-- A move's tally gains a climber just when her saved progress first covers that move. No tally is
-  erased or lowered, and her progress isn't lowered either.
+- While she has a record, her abilities and her session change only with an attempt. So new limits
+  don't reset her count of attempts, and naming or dropping a project changes neither her abilities
+  nor her session.
+- No session grows past 1,000 attempts.
+- An attempt ends her project if she topped it, and otherwise leaves it alone.
+- A move counts her once, when her record first shows that she reached it. Its counts never go down.
 - No flag is raised or cleared by a climber who is in her first session, or for whom that move's
   style is sore.
 - No ability is lowered while its style is sore.
 - No climb is erased, given other moves or put back, and changing the wall changes no climber's
-  record or tally.
+  record and no move's counts or flag.
 - No climb is given a blank name.
-- Only setters change the wall, and a climber's record is changed only for her.
+- Only setters change the wall, and only a climber herself can change her record.
 
 **Privacy**
-- A climber's record is read only for her. Changing her record or her progress, which hold her sore
-  styles, her project and her passes, makes no difference to anyone else's reply to a GET, even a
-  setter's, or to a refusal. That covers the routes listed in src/privacy.stet, which are all of
-  today's, and says nothing of timing.
-- That proof stops at the tallies, which her attempts do change. Setters see a tally's two counts and
-  its flag, and the figures that come from abilities are private to src/tallies.stet. A setter can
-  still learn something from watching the counts, or with made-up accounts. If a fall that should
-  have raised a flag doesn't, she might guess that the climber was sore.
+- Nobody else's request can read a climber's record. That includes how far she has got on each climb,
+  her passes, her sore styles and her project.
+- What's in her record makes no difference to the answer that anyone else gets to a GET, even a setter.
+  That covers all of today's GETs, which src/privacy.stet lists. It doesn't cover writes, how long a
+  reply takes, or the server's log, which has her id and the climb's for each report, pass and project.
+- Her attempts do change a move's two counts and its flag, which setters see. So a setter can still
+  learn something by watching those, or with made-up accounts. If a fall that should have raised a flag
+  doesn't, the setter might guess that the climber was sore.
 
 ## What's only tested
 
 - That the GET handlers call the functions that the privacy proof covers, that a report's reply has
   the right `fall` and `session`, and how replies are written as JSON.
-- That a pass or a sore style is saved as it was sent, and what `GET /me/avoiding` lists.
+- That her limits, a pass or a sore style are saved as they were sent, and what `GET /me/avoiding`
+  lists. Nothing checks that new limits leave her sore styles alone.
+- That removing a climb takes it off the wall, and that a fall is saved against the right climb.
 - That the project which is saved is the one that she named, that her other settings and repeated
   writes leave it alone, and what `GET /me/project` shows.
-- The formulas for risk, fatigue and learning, what an attempt adds to a tally's expected stops, and
-  which of the safe climbs is chosen when it isn't her project.
+- The formulas for risk, fatigue and learning, what an attempt adds to a move's expected stops, and
+  which of the safe climbs is chosen when it isn't her project, and with what `reason`.
 - That a report from a later session does count toward a flag, and that data which an earlier version
   saved still opens and counts.
 - That other climbers can't tell that she has climbed, even by a write, and that a setter can't tell
