@@ -49,3 +49,46 @@ The program has none of these faults. Each was put into a copy, and all 100 clai
 - `PUT /me/limits` erases her sore styles. All 160 tests passed too, so **this one needs a test.**
 - `DELETE /climbs/:id` leaves some climbs on the wall.
 - A fall is saved against the wrong climb, which would undo her limit on one climb, and retries.
+
+## 2027-01-09, of ef12ce8
+No new bug was found. The code is as it was for the review above, so this one looked elsewhere.
+
+**Tried on the built server:** stores written by four earlier builds, with keys repeated across the
+upgrade, and going back to those builds, which refuse the store and leave it whole; a dismissal, logout
+or deleted account while a request's body is on its way; 3,600 keyed reports from 12 climbers, through
+failing writes and eight restarts, each counted once; paging through climbs and sparse flags; misspelled
+fields; names that resemble the head setter's; changed `ADMIN_` settings; and README.md's example.
+**Tried in scenes and simulated seasons:** following the advice on walls with few easy climbs, a long
+climb or a flagged one; a repeat after a day; and climbers who guess their level badly.
+
+### For the owner to decide
+Each of these was seen, and the worst is first. None breaks a rule that must always hold.
+1. **A move that's flagged as harder than rated is still offered as a warm-up.** Twenty of twenty
+   returning climbers of level 500 fall off move 1 of Sandbag (four crimps of 300), and it's flagged. A
+   cold climber of level 500 is then offered it ahead of Ladder, with `top_percent` 96. She falls, is
+   sent back for a `second_chance` at 93, and falls again. Her crimp is now 367.
+2. **A late report warms up a cold climber.** She tops Ladder with an `Idempotency-Key`, and her phone
+   sends it again 26 hours later, when the key has run out. It counts as a new attempt, and 140 seconds
+   later she's offered a crimp at her own level, with no warm-up that day. A report can't say when she
+   climbed.
+3. **One slip can end all her offers until the wall changes.** The only easy climb is four slabs of 150.
+   A climber of level 300 is offered it, and slips, so her slab is 270 and that climb is now hard. She's
+   told `nothing_to_warm_up_on` five minutes later, and 20 days later. Only climbing against the advice
+   would win the points back. A newcomer of level 240 gets no offer there at all.
+4. **Climbers who overrate themselves get good moves flagged, even after their first session.** In
+   src/season.tests' gym, I added 200 to each climber's guess. In three runs, the first wall had 9 to 13
+   false flags, and 3 to 5 true ones. With 300 added, it had 38 to 48 false ones, and with nothing added,
+   0 to 3. By the third wall, which is the only one that the tests look at, there was at most one.
+5. **A leaked or forgotten password can't be changed, even a head setter's.** After a restart with a new
+   `ADMIN_PASSWORD`, the new one gets 401 and the old one still works. A second head setter can't dismiss
+   the first (403), so whoever has that password can clear the wall for as long as the account lasts.
+6. **The head setter can't see who the setters are.** Dismissing one takes her member id, and her name
+   gets 404. No route lists members, so if the id wasn't kept, she has to ask for it or search the log.
+7. **Her limit on one climb can stop her warming up.** The only easy climb has two moves. She tops it
+   four times, as offered, and is told `nothing_to_warm_up_on` with 4 moves left and 21 attempts unused.
+8. **She's sent back to a climb that she has almost no chance on.** At level 500, she falls off moves 12,
+   11 and 10 of twenty crimps of 420, resting as told. Each is a `slip`, and each time she's offered it as
+   a `second_chance` with `top_percent` 1 or 2, ahead of a climb that was at 67. Her crimp rises to 541.
+9. **`practice` is narrower than README.md says.** At level 500, she falls off a crimp of 560 from
+   `technique`. A crimp of 300 is "an easier move in that style", but it's offered as a `challenge`. The
+   table leaves out that the move must be less than 150 below her, and her chance of topping at least 25%.
