@@ -68,6 +68,7 @@ pub spec fn is_sound(advice: AdviceResponse, state: State, viewer: Viewer, now: 
       and offer.climb.moves == climb.moves
       and coach.is_safe_to_offer(climber, offer.climb.id, climb, now)
       and not avoids(state, viewer, climber, offer.climb.id, now)
+      and is_ready_for_flags(state, climber, offer.climb, now)
       and puts_project_first(state, viewer, climber, offer, now)
       and (advice is :retry(_)) == (climber.session_at(now).last_fall?.climb_id == offer.climb.id)
     :rest(rest) if rest.reason == "all_avoided" => is_rested
@@ -86,6 +87,18 @@ spec fn is_safe(state: State, climber: Climber, id: Text, now: Moment) -> Bool {
 spec fn avoids(state: State, viewer: Viewer, climber: Climber, id: Text, now: Moment) -> Bool {
   pass = access.stored_progress(state, viewer, id).pass
   state.climbs.row(id) is some(climb) and coach.avoids(climber, pass, climb, now)
+}
+
+// While she's cold, or easing in its style, she's never offered a move over 100 that the setters'
+// figures flag.
+spec fn is_ready_for_flags(state: State, climber: Climber, climb: OfferedClimb, now: Moment) -> Bool {
+  counts = state.tallies.row(climb.id) else return true
+  every at in 0..min(climb.moves.size, counts.size) {
+    if counts[at].is_harder_than_rated() and climb.moves[at].difficulty > 100 {
+      climber.session_at(now).moves_held >= 12
+        and not climber.has_easing(climb.moves[at].style, now)
+    }
+  }
 }
 
 // Another climb is offered only if her project isn't safe, or she avoids it.
