@@ -26,6 +26,7 @@
 12. A fall in a sore style never lowers my abilities, and never raises or clears that move's flag.
 13. Once I top my project, it's no longer my project, unless I name it again.
 14. Naming or dropping a project never changes my abilities or my session.
+15. While I'm cold, or easing in its style, I'm never offered a flagged move that's rated over 100.
 
 ## Other rules
 The owner has decided these:
@@ -35,8 +36,9 @@ The owner has decided these:
   setter who watches the counts can see that someone has just reached a move or fallen off it.
 - A climber has two limits on attempts, one for the session and one for each climb. Every attempt
   counts, and past a limit not even an easy climb is offered.
-- Hard is measured against her own ability. A move of 100 or less is never hard, even for a cold
-  climber of level 0.
+- Hard is measured against her own ability, except that a flagged move is hard for everyone. A move of
+  100 or less is never hard, even if it's flagged, or she's a cold climber of level 0.
+- Rule 7 allows that a climber might guess a flag from her advice.
 - A move has one style, the one that decides it.
 - Her passes and her sore or easing styles are part of her record, so rule 7 covers them. Setting or
   lifting one isn't an attempt, and never starts or prolongs a session.

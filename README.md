@@ -35,7 +35,10 @@ remove her, and writes have no rate limit. So made-up accounts can do harm:
 
 - They can pad a move's counts at once. Past their first session, which takes one report and three
   hours, three of them can flag an easy move that few have tried, and more can raise or clear others.
-- A setter can use them to narrow down a real climber's ability, by watching when a flag changes.
+- By flagging a move, they can keep its climb out of everyone's warm-ups, and away from those who are
+  easing in that style.
+- A setter can use them to narrow down a real climber's ability, by watching when a flag changes. So
+  might a climber, who can guess a flag from her advice.
 - They can fill the disk, and each can hold about 50 MB of the server's memory for a day with
   `Idempotency-Key`s.
 
@@ -107,8 +110,12 @@ Advice has an `action` and a `reason`. A retry or a climb also has the `climb` a
 | `rest` | `all_avoided` | No climb is left, but one would be without her passes and her sore or easing styles |
 | `rest` | `nothing_to_warm_up_on`, `nothing_suitable` | No climb may be offered |
 
-A climb is **hard** if one of its moves is less than 150 points below her ability in that style.
-Moves of 100 or less are never hard, so that a beginner can warm up.
+A move is **hard** if it's less than 150 points below her ability in that style, or while it's flagged
+as `harder_than_rated`. A climb is hard if one of its moves is. Moves of 100 or less are never hard,
+even if they're flagged, so that a beginner can warm up.
+
+A flag matters only to her warm-up and to easing. Learning, causes, `practice` and `top_percent` go by
+the move's rating. Only setters are shown flags, but a climber might guess one from her advice.
 
 ## Passes and sore styles
 
@@ -179,6 +186,7 @@ and the data when the reply is made.
   - a climb past either of her limits
   - a move over 100 points above her, unless it's on her project
   - a climb that she's passing on, any move in a sore style, or a hard move in an easing one
+  - a flagged move that's rated over 100, while she's cold or easing in its style
 - If she's rested and that list leaves any climb, she's offered one. If it leaves her project, she's
   offered that. The `reason` is `project` just when the climb is her project.
 - An offer is a `retry` just when her last attempt in this session was a fall on that climb.
@@ -232,7 +240,8 @@ every write.
   reply takes, or the server's log, which has her id and the climb's for each report, pass and project.
 - Her attempts do change a move's two counts and its flag, which setters see. So a setter can still
   learn something by watching those, or with made-up accounts. If a fall that should have raised a flag
-  doesn't, the setter might guess that the climber was sore.
+  doesn't, the setter might guess that the climber was sore. A flag also changes other climbers'
+  advice, so they might guess that someone has just raised or cleared one.
 
 ## What's only tested
 
@@ -247,8 +256,8 @@ every write.
   which of the safe climbs is chosen when it isn't her project, and with what `reason`.
 - That a report from a later session does count toward a flag, and that data which an earlier version
   saved still opens and counts.
-- That other climbers can't tell that she has climbed, even by a write, and that a setter can't tell
-  how strong she is from a move that has stopped fewer than three.
+- That other climbers can't tell that she has climbed, even by a write, unless she changes a flag, and
+  that a setter can't tell how strong she is from a move that has stopped fewer than three.
 - That the estimates are any good. Simulated climbers end a season rated within 50 points of the
   truth on average, even if they cut their rests short. No real climber's data has been tried.
 - Who may appoint setters and read reports, that deleting an account erases her record, and that

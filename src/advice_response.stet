@@ -2,11 +2,12 @@
 // `OfferResponse`, so every route that offers a climb has to call `current`.
 import json { Json }
 import ./access { Viewer }
-import ./climbs { Move }
+import ./climbs { Climb, Move }
 import ./coach { Advice, Candidate, Offer, Purpose, Rest }
 import ./present
 import ./state { State }
 import ./climbers { Climber }
+import ./tallies
 
 pub type AdviceResponse = rest(RestResponse) | retry(OfferResponse) | climb(OfferResponse)
 pub AdviceResponse is Json { tag = :member("action") }
@@ -34,24 +35,52 @@ pub fn for_viewer(state: State, viewer: Viewer, now: Moment) -> AdviceResponse {
   climber = access.climber(state, viewer)
   wall = wall_for(state, viewer)
 
-  // If her project is on the wall, the coach is shown it, with her pass on it.
+  // If her project is on the wall, the coach is shown it, as it's stored.
   prove if climber.project is some(id)
       and state.climbs.row(id) is some(climb)
       and climb.is_on_wall() {
-    pass = access.stored_progress(state, viewer, id).pass
-    any candidate in wall {
-      candidate.id == id and candidate.climb == climb and candidate.pass == pass
+    wall.has(stored_candidate(state, viewer, id, climb))
+  }
+
+  advice = coach.advise(climber, wall, now)
+  prove if advice is :offer(offer) {
+    state.climbs.row(offer.candidate.id) is some(climb)
+      and offer.candidate == stored_candidate(state, viewer, offer.candidate.id, climb)
+  }
+
+  prove if advice is :offer(offer) {
+    state.climbs.row(offer.candidate.id) == offer.candidate.climb
+  }
+
+  prove every id: Text {
+    if is_safe(state, viewer, climber, id, now) {
+      any candidate in wall {
+        coach.is_safe_to_offer(climber, candidate, now)
+          and coach.avoids(climber, candidate, now) == avoids(state, viewer, climber, id, now)
+      }
     }
   }
 
-  describe(coach.advise(climber, wall, now))
+  describe(advice)
 }
 
-// The climbs on the wall, oldest first, each with what her record says about it.
+// The climbs on the wall, oldest first, each with its flags and what her record says about it.
 pub fn wall_for(state: State, viewer: Viewer) -> List<Candidate> {
+  claim every candidate in result {
+    state.climbs.row(candidate.id) is some(climb)
+      and candidate == stored_candidate(state, viewer, candidate.id, climb)
+  }
+
+  claim every id: Text {
+    if state.climbs.row(id) is some(climb) and climb.is_on_wall() {
+      result.has(stored_candidate(state, viewer, id, climb))
+    }
+  }
+
   state.climbs.all_with_key(it => it.is_on_wall, true).to_list().map(((id, climb)) => {
     progress = access.progress(state, viewer, id)
-    Candidate { id, climb, is_topped: progress.is_topped, pass: progress.pass }
+    flagged = tallies.flagged_moves(climb.moves, state.tallies.get(id) else [])
+    Candidate { id, climb, flagged, is_topped: progress.is_topped, pass: progress.pass }
   })
 }
 
@@ -66,32 +95,44 @@ pub spec fn is_sound(advice: AdviceResponse, state: State, viewer: Viewer, now: 
       and state.climbs.row(offer.climb.id) is some(climb)
       and offer.climb.name == climb.name
       and offer.climb.moves == climb.moves
-      and coach.is_safe_to_offer(climber, offer.climb.id, climb, now)
+      and is_safe(state, viewer, climber, offer.climb.id, now)
       and not avoids(state, viewer, climber, offer.climb.id, now)
       and is_ready_for_flags(state, climber, offer.climb, now)
       and puts_project_first(state, viewer, climber, offer, now)
       and (advice is :retry(_)) == (climber.session_at(now).last_fall?.climb_id == offer.climb.id)
     :rest(rest) if rest.reason == "all_avoided" => is_rested
-      and any id: Text { is_safe(state, climber, id, now) }
+      and any id: Text { is_safe(state, viewer, climber, id, now) }
       and every id: Text {
-        not is_safe(state, climber, id, now) or avoids(state, viewer, climber, id, now)
+        not is_safe(state, viewer, climber, id, now) or avoids(state, viewer, climber, id, now)
       }
-    :rest(_) => not is_rested or every id: Text { not is_safe(state, climber, id, now) }
+    :rest(_) => not is_rested or every id: Text { not is_safe(state, viewer, climber, id, now) }
   }
 }
 
-spec fn is_safe(state: State, climber: Climber, id: Text, now: Moment) -> Bool {
-  state.climbs.row(id) is some(climb) and coach.is_safe_to_offer(climber, id, climb, now)
+spec fn stored_candidate(state: State, viewer: Viewer, id: Text, climb: Climb) -> Candidate {
+  progress = access.stored_progress(state, viewer, id)
+  flagged = tallies.flagged_moves(climb.moves, state.tallies.row(id) else [])
+  Candidate { id, climb, flagged, is_topped: progress.is_topped, pass: progress.pass }
+}
+
+spec fn is_safe(state: State, viewer: Viewer, climber: Climber, id: Text, now: Moment) -> Bool {
+  state.climbs.row(id) is some(climb)
+    and coach.is_safe_to_offer(climber, stored_candidate(state, viewer, id, climb), now)
 }
 
 spec fn avoids(state: State, viewer: Viewer, climber: Climber, id: Text, now: Moment) -> Bool {
-  pass = access.stored_progress(state, viewer, id).pass
-  state.climbs.row(id) is some(climb) and coach.avoids(climber, pass, climb, now)
+  state.climbs.row(id) is some(climb)
+    and coach.avoids(climber, stored_candidate(state, viewer, id, climb), now)
 }
 
 // While she's cold, or easing in its style, she's never offered a move over 100 that the setters'
 // figures flag.
-spec fn is_ready_for_flags(state: State, climber: Climber, climb: OfferedClimb, now: Moment) -> Bool {
+spec fn is_ready_for_flags(
+  state: State,
+  climber: Climber,
+  climb: OfferedClimb,
+  now: Moment,
+) -> Bool {
   counts = state.tallies.row(climb.id) else return true
   every at in 0..min(climb.moves.size, counts.size) {
     if counts[at].is_harder_than_rated() and climb.moves[at].difficulty > 100 {
@@ -112,7 +153,7 @@ spec fn puts_project_first(
   id = climber.project else return offer.reason is not :project
   if offer.climb.id == id { return offer.reason is :project }
   offer.reason is not :project
-    and (not is_safe(state, climber, id, now) or avoids(state, viewer, climber, id, now))
+    and (not is_safe(state, viewer, climber, id, now) or avoids(state, viewer, climber, id, now))
 }
 
 // She's sent home just when she has used her attempts. A timed rest leaves her rested and no

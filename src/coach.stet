@@ -8,7 +8,13 @@ import ./passes { Pass }
 import ./sessions { Session }
 import ./skills { Chance, Skills, certain }
 
-pub data Candidate { id: Text, climb: Climb, is_topped: Bool = false, pass: Pass? = none }
+pub data Candidate {
+  id: Text,
+  climb: Climb,
+  flagged: List<Move> = [],  // those of its moves that are harder than they're rated
+  is_topped: Bool = false,
+  pass: Pass? = none,
+}
 
 // From the most pressing to the least.
 pub type Purpose =
@@ -40,21 +46,19 @@ pub type Advice = rest(Rest) | offer(Offer)
 pub fn advise(climber: Climber, wall: [Candidate], now: Moment) -> Advice {
   claim if result is :offer(offer) {
     wall.has(offer.candidate)
-      and is_safe_to_offer(climber, offer.candidate.id, offer.candidate.climb, now)
-      and not avoids(climber, offer.candidate.pass, offer.candidate.climb, now)
+      and is_safe_to_offer(climber, offer.candidate, now)
+      and not avoids(climber, offer.candidate, now)
   }
 
   // She's told to rest exactly when she needs to, or nothing is safe, or she avoids all that is.
   claim (result is :offer(_))
     == (climber.session_at(now).is_rested() and any candidate in wall {
-      is_safe_to_offer(climber, candidate.id, candidate.climb, now)
-        and not avoids(climber, candidate.pass, candidate.climb, now)
+      is_safe_to_offer(climber, candidate, now) and not avoids(climber, candidate, now)
     })
 
   claim (result is :offer(_) | :rest(:all_avoided))
-    == (climber.session_at(now).is_rested() and any candidate in wall {
-      is_safe_to_offer(climber, candidate.id, candidate.climb, now)
-    })
+    == (climber.session_at(now).is_rested()
+      and any candidate in wall { is_safe_to_offer(climber, candidate, now) })
 
   // Her project comes first whenever it may be offered, and no other climb is called her project.
   claim if result is :offer(offer) {
@@ -62,8 +66,8 @@ pub fn advise(climber: Climber, wall: [Candidate], now: Moment) -> Advice {
       and every candidate in wall {
         offer.purpose is :project
           or climber.project != candidate.id
-          or not is_safe_to_offer(climber, candidate.id, candidate.climb, now)
-          or avoids(climber, candidate.pass, candidate.climb, now)
+          or not is_safe_to_offer(climber, candidate, now)
+          or avoids(climber, candidate, now)
       }
   }
 
@@ -91,8 +95,8 @@ fn why_nothing_is_left(climber: Climber, session: Session, wall: [Candidate]) ->
 }
 
 // The promises in README.md, in terms of what's stored. It shares no rule or limit with the code.
-pub spec fn is_safe_to_offer(climber: Climber, id: Text, climb: Climb, now: Moment) -> Bool {
-  last = climber.last_session
+pub spec fn is_safe_to_offer(climber: Climber, candidate: Candidate, now: Moment) -> Bool {
+  (id, climb, last) = (candidate.id, candidate.climb, climber.last_session)
   is_warm = climber.last_attempt_at is some(at) and 0s <= now - at < 30m and last.moves_held >= 12
   is_same_session = climber.last_attempt_at is some(at) and now - at < 3h
   has_attempts_left = not is_same_session
@@ -102,17 +106,21 @@ pub spec fn is_safe_to_offer(climber: Climber, id: Text, climb: Climb, now: Mome
   climb.removed_at is none and has_attempts_left and every move in climb.moves {
     ability = climber.skills.of(move.style).ability
     (move.difficulty <= ability + 100 or climber.project == id)
-      and (is_warm or move.difficulty <= ability - 150 or move.difficulty <= 100)
+      and (is_warm or is_easy(climber, candidate, move))
   }
 }
 
 // Likewise for her pass on a climb, and the styles that she's resting.
-pub spec fn avoids(climber: Climber, pass: Pass?, climb: Climb, now: Moment) -> Bool {
-  is_passing(pass, now) or any move in climb.moves {
-    ability = climber.skills.of(move.style).ability
+pub spec fn avoids(climber: Climber, candidate: Candidate, now: Moment) -> Bool {
+  is_passing(candidate.pass, now) or any move in candidate.climb.moves {
     climber.has_sore(move.style, now)
-      or (climber.has_easing(move.style, now) and move.difficulty > max(ability - 150, 100))
+      or (climber.has_easing(move.style, now) and not is_easy(climber, candidate, move))
   }
+}
+
+spec fn is_easy(climber: Climber, candidate: Candidate, move: Move) -> Bool {
+  ability = climber.skills.of(move.style).ability
+  move.difficulty <= 100 or (move.difficulty <= ability - 150 and not candidate.flagged.has(move))
 }
 
 spec fn is_passing(stored: Pass?, now: Moment) -> Bool {
@@ -153,8 +161,10 @@ const beginner_difficulty = 100
 // may have one.
 const furthest_reach = 100
 
-fn is_hard(abilities: Skills, move: Move) -> Bool {
-  move.difficulty > beginner_difficulty and abilities.margin(move) < easy_margin
+// A flagged move's rating can't be trusted, so it's hard however strong she is.
+fn is_hard(abilities: Skills, candidate: Candidate, move: Move) -> Bool {
+  move.difficulty > beginner_difficulty
+    and (abilities.margin(move) < easy_margin or candidate.flagged.has(move))
 }
 
 fn is_allowed(climber: Climber, session: Session, candidate: Candidate) -> Bool {
@@ -163,14 +173,14 @@ fn is_allowed(climber: Climber, session: Session, candidate: Candidate) -> Bool 
     and session.attempts_on(candidate.id) < climber.limits.per_climb
     and (climber.project == candidate.id
       or moves.all(move => climber.skills.margin(move) >= -furthest_reach))
-    and (session.is_warm() or not moves.any(move => is_hard(climber.skills, move)))
+    and (session.is_warm() or not moves.any(move => is_hard(climber.skills, candidate, move)))
 }
 
 fn is_avoided(climber: Climber, candidate: Candidate, now: Moment) -> Bool {
   if candidate.pass is some(pass) and pass.is_in_force(now) { return true }
   candidate.climb.moves.any(move => match climber.stage_of(move.style, now) {
     some(:sore(_)) => true
-    some(:easing(_)) => is_hard(climber.skills, move)
+    some(:easing(_)) => is_hard(climber.skills, candidate, move)
     none => false
   })
 }

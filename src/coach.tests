@@ -196,3 +196,27 @@ test "her project is a retry only if her last attempt in this session was a fall
   expect offer.candidate.id == id and offer.purpose is :project
   expect offer.is_retry == (id == "project" and after < 3h)
 }
+
+fn flagging(candidate: Candidate, at: Size = 0) -> Candidate {
+  Candidate { ..candidate, flagged: [candidate.climb.moves[at]] }
+}
+
+test "a flagged move over 100 is hard for a cold climber, however strong she is" {
+  cold = Climber { skills: Skills(each(300, 2_000)) }
+  expect choice(cold, [flagging(one_move("jugs", :crimp, 100))]) == "warm_up jugs"
+  expect choice(cold, [flagging(one_move("edge", :crimp, 101))]) == "nothing to warm up on"
+}
+
+test "a flag rules a climb out for an easing climber only if it's on a move in that style" {
+  moves = [Move { style: :slab, difficulty: 300 }, Move { style: :crimp, difficulty: 300 }]
+  mixed = Candidate { id: "mixed", climb: Climb { name: "mixed", moves } }
+  easing = resting_crimps(warm_climber(), 24h)
+  expect choice(easing, [flagging(mixed, 0)]) == "challenge mixed"
+  expect choice(easing, [flagging(mixed, 1)]) == "all avoided"
+}
+
+test "practice goes by a flagged move's rating" {
+  (drill, trivial) = (one_move("drill", :crimp, 420), one_move("trivial", :crimp, 350))
+  expect choice(fallen_climber(:technique), [flagging(drill)]) == "practice drill"
+  expect choice(fallen_climber(:technique), [flagging(trivial)]) == "challenge trivial"
+}

@@ -4,6 +4,7 @@
 // - A fall teaches something about the moves above it. An `Attempt` doesn't hold them.
 // - A climb is offered that's been removed, is hard for a cold climber or is past her limits.
 //   Or she's passing on it, or it has a move in a sore style or a hard move in an easing one.
+//   A flagged move over 100 is hard for everyone.
 //   A route can get an offer only from `advice_response.current`, which claims that none is.
 // - A fall from tiredness lowers an ability, or a slip lowers one by over 30 points.
 //   `attempts.record` claims that neither does, and `State.rules` refuses both.

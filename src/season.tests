@@ -15,6 +15,10 @@ fn is_sandbagged(number: Int, at: Int) -> Bool { number % 10 == 5 and at == 2 }
 
 data Wall { climbs: List<Climb>, tallies: List<List<Tally>> }
 
+fn Wall.flagged_moves(self, number: Int) -> List<Move> {
+  tallies.flagged_moves(@climbs[number].moves, @tallies[number])
+}
+
 // Sixty climbs of six moves, from the easiest to the hardest.
 fn new_wall(edit rng: random.Rng) -> Wall {
   var set = List<Climb>()
@@ -67,7 +71,11 @@ fn Person.climb(edit self, edit rng: random.Rng, number: Int, climb: Climb) -> A
 // She comes in `visits` times before the wall is reset, and climbs what she's offered.
 fn Person.follow_coach(edit self, edit rng: random.Rng, edit wall: Wall, visits: Int) {
   var progress = List.filled(wall.climbs.size, Progress {})
-  var candidates = wall.climbs.map(climb => Candidate { id: climb.name, climb })
+  var candidates = List.filled_by(wall.climbs.size, number => {
+    climb = wall.climbs[number]
+    Candidate { id: climb.name, climb, flagged: wall.flagged_moves(number) }
+  })
+
   for _ in 0..visits {
     var now = (@climber.last_attempt_at else Moment.epoch()) + 48h
     @pump = 0.0
@@ -90,6 +98,7 @@ fn Person.follow_coach(edit self, edit rng: random.Rng, edit wall: Wall, visits:
         is_first,
         sore_styles: [],
       )
+      candidates[number].flagged = wall.flagged_moves(number)
       candidates[number].is_topped = progress[number].is_topped
     }
 

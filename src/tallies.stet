@@ -6,7 +6,7 @@
 import server/store
 import ./attempts { Attempt }
 import ./climbers { Progress }
-import ./climbs { Style }
+import ./climbs { Move, Style }
 import ./skills { Chance, certain }
 
 // The last two fields leave out the unjudged. They're worked out from climbers' abilities, so
@@ -137,4 +137,21 @@ pub fn Tally.is_harder_than_rated(self) -> Bool {
   @judged_stops() >= fewest_stops
     and excess >= least_excess_share * @judged_climbers()
     and excess >= least_deviations * @variance.isqrt()
+}
+
+// Those of a climb's moves that are flagged. `tallies` has one for each move, or none if nobody has
+// tried the climb.
+pub fn flagged_moves(moves: [Move], tallies: [Tally]) -> List<Move> {
+  claim every move: Move {
+    result.has(move) == any at in 0..min(moves.size, tallies.size) {
+      moves[at] == move and tallies[at].is_harder_than_rated()
+    }
+  }
+
+  var flagged = List<Move>()
+  for at, move in moves {
+    if tallies.get(at) is some(tally) and tally.is_harder_than_rated() { flagged.push(move) }
+  }
+
+  flagged
 }
