@@ -112,6 +112,15 @@ pub fn record(edit climber: Climber, attempt: Attempt, now: Moment) -> List<Chan
     attempt.touches(style) or climber.skills.of(style) == before.of(style)
   }
 
+  // No ability ends up over 120 points above where it began, or gets there on the way.
+  claim every style: Style {
+    climber.skills.of(style).ability <= before.of(style).ability + 120
+      and every count in 0..=attempt.held.size {
+        after_holding(before, attempt.held[..count]).of(style).ability
+          <= before.of(style).ability + 120
+      }
+  }
+
   // Only a fall costs her ability, only in that move's style, and not if she fell from tiredness
   // or the style is sore.
   claim every style: Style {

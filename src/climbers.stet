@@ -102,11 +102,11 @@ pub fn Climber.can_follow(self, earlier: Climber?, now: Moment) -> Bool {
     and before.attempts_by_climb.all((id, count) => after.attempts_on(id) >= count)
     and Style.all.all(style => {
       loss = was.skills.of(style).ability - @skills.of(style).ability
-      loss <= 0
-        or (after.last_fall is some(fall)
-          and fall.move.style == style
-          and not was.is_sore(style, now)
-          and (fall.cause is :technique or (fall.cause is :slip and loss <= 30)))
+      if loss <= 0 { return loss >= -120 }
+      after.last_fall is some(fall)
+        and fall.move.style == style
+        and not was.is_sore(style, now)
+        and (fall.cause is :technique or (fall.cause is :slip and loss <= 30))
     })
 }
 

@@ -111,3 +111,12 @@ test "no fall can cost her ability in a style that's sore, whatever it's put dow
   was.soreness[style] = Soreness { marked_at: start - since, days: 1 }
   expect next.can_follow(was, start) == (style is :slab or since == 24h)
 }
+
+test "no attempt can gain her more than 120 points, whether or not it ends in a fall" {
+  was = Climber { skills: Skills(500) }
+  var next = after_slip(was, "arete", start)
+  if each(true, false) { next.last_session.last_fall = none }
+  gain = each(120, 121)
+  next.skills = Skills(500 + gain)
+  expect next.can_follow(was, start) == (gain == 120)
+}
