@@ -27,6 +27,7 @@
 13. Once I top my project, it's no longer my project, unless I name it again.
 14. Naming or dropping a project never changes my abilities or my session.
 15. While I'm cold, or easing in its style, I'm never offered a flagged move that's rated over 100.
+16. One attempt never raises an ability by more than 120 points.
 
 ## Other rules
 The owner has decided these:
@@ -38,6 +39,7 @@ The owner has decided these:
   counts, and past a limit not even an easy climb is offered.
 - Hard is measured against her own ability, except that a flagged move is hard for everyone. A move of
   100 or less is never hard, even if it's flagged, or she's a cold climber of level 0.
+- Abilities that were saved before rule 16 stay as they are.
 - Rule 7 allows that a climber might guess a flag from her advice.
 - A move has one style, the one that decides it.
 - Her passes and her sore or easing styles are part of her record, so rule 7 covers them. Setting or

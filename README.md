@@ -94,6 +94,11 @@ Tiredness and soreness lower no ability. The other two lower her ability in that
 more the likelier she was to hold it, but a slip costs 30 points at most. She's rested when the
 fatigue that a rest takes away is 10 or less.
 
+A move that she holds raises her ability in its style, and by more the less likely she was to hold it.
+**A report can't be taken back,** and the coach can't spot a mistaken one, so there's a cap: at no
+point in an attempt is an ability more than 120 above what it was when that attempt began. The
+attempt's later moves, and its fall, go by that capped ability.
+
 Advice has an `action` and a `reason`. A retry or a climb also has the `climb` and her `top_percent`.
 
 | `action` | `reason` | When |
@@ -205,6 +210,7 @@ and the data when the reply is made.
 - A fall's cause is the one in the table above, for the risks that the coach works out.
 - An attempt can lower only her ability in the style that she fell on, and not if the fall is put
   down to tiredness. A slip lowers it by 30 points at most.
+- At no point in an attempt is an ability more than 120 above what it was when that attempt began.
 - A fall in a sore style lowers no ability, and teaches nothing beyond the moves that she held.
 - An attempt changes a sore or easing style only by counting the moves that she held in it while it
   was easing.
@@ -221,6 +227,7 @@ every write.
 - While she has a record, her abilities and her session change only with an attempt. So new limits
   don't reset her count of attempts, and naming or dropping a project changes neither her abilities
   nor her session.
+- No attempt raises an ability by more than 120 points.
 - No session grows past 1,000 attempts.
 - An attempt ends her project if she topped it, and otherwise leaves it alone.
 - A move counts her once, when her record first shows that she reached it. Its counts never go down.

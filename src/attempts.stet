@@ -65,11 +65,11 @@ spec fn Attempt.touches(self, style: Style) -> Bool {
 // Her abilities once she has held these moves.
 spec fn after_holding(before: Skills, moves: [Move]) -> Skills {
   last = moves.last() else return before
-  after_hold(after_holding(before, moves[..moves.size - 1]), last)
+  after_hold(after_holding(before, moves[..moves.size - 1]), last, before)
 }
 
-fn after_hold(take abilities: Skills, move: Move) -> Skills {
-  abilities.learn_from_hold(move)
+fn after_hold(take abilities: Skills, move: Move, at_start: Skills) -> Skills {
+  abilities.learn_from_hold(move, at_start)
   abilities
 }
 
@@ -211,10 +211,13 @@ pub fn record(edit climber: Climber, attempt: Attempt, now: Moment) -> List<Chan
   for at, move in attempt.held {
     invariant identical(climber.skills, after_holding(before, attempt.held[..at]))
     invariant identical(session, tired_by(attempt.held[..at], before, session_before))
+    invariant every style: Style {
+      before.of(style).ability <= climber.skills.of(style).ability <= before.of(style).ability + 120
+    }
 
     chances.push(session.chance_of_holding(starting_skills.margin(move)))
     _ = session.try_move(climber.skills.margin(move))
-    climber.skills.learn_from_hold(move)
+    climber.skills.learn_from_hold(move, starting_skills)
   }
 
   session.last_fall = none

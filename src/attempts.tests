@@ -103,3 +103,11 @@ test "a fall in another style, or in an easing one, goes by the usual rules" {
   expect fall_off(edit climber, [slab(100), crimp(300)], 2, at) == :slip
   expect climber.skills.of(:crimp).ability == 470
 }
+
+test "once an attempt has gained her 120 points, its later moves and its fall go by that ability" {
+  var climber = Climber { skills: Skills(500) }
+  expect fall_off(edit climber, [crimp(900), crimp(900), crimp(620)], 3, 0s) == :technique
+
+  // At 620, that move took 12 points of effort. With fatigue of 42, her chance was 26%.
+  expect climber.last_session.pump == 52 and climber.skills.of(:crimp).ability == 588
+}

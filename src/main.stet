@@ -8,6 +8,8 @@
 //   A route can get an offer only from `advice_response.current`, which claims that none is.
 // - A fall from tiredness lowers an ability, or a slip lowers one by over 30 points.
 //   `attempts.record` claims that neither does, and `State.rules` refuses both.
+// - One attempt raises an ability by over 120 points. `attempts.record` claims that none does, even
+//   partway up, and `State.rules` refuses it.
 // - Her abilities, warm-up or count of attempts change without an attempt, or her session grows
 //   without end. `State.rules` refuses both.
 // - Someone who isn't a setter changes the wall. `State.rules` refuses that, whichever route tries.

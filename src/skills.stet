@@ -48,17 +48,22 @@ pub fn Skills.of(self, style: Style) -> Skill {
 // How many points stronger than the move she is when she's fresh.
 pub fn Skills.margin(self, move: Move) -> Int { @of(move.style).ability - move.difficulty }
 
-pub fn Skills.learn_from_hold(edit self, move: Move) {
-  claim @of(move.style).ability >= (old self).of(move.style).ability
-  claim if (old self).margin(move) < 0 {
-    @of(move.style).ability > (old self).of(move.style).ability
-  }
+// A report may be a mistake, and can't be taken back, so one attempt mustn't gain her much.
+const max_attempt_gain = 120
 
+// `at_start` is her skills when the attempt began.
+pub fn Skills.learn_from_hold(edit self, move: Move, at_start: Skills) {
+  spec was = (old self).of(move.style).ability
+  spec cap = at_start.of(move.style).ability + 120
+
+  claim min(was, cap) <= @of(move.style).ability <= cap
+  claim if (old self).margin(move) < 0 and was < cap { @of(move.style).ability > was }
   claim every other: Style { other == move.style or @of(other) == (old self).of(other) }
 
   skill = @of(move.style)
   gain = skill.step(certain - hold_chance(@margin(move)))
-  @learned[move.style] = Skill { ..skill, ability: min(skill.ability + gain, climbs.max_level) }
+  highest = min(at_start.of(move.style).ability + max_attempt_gain, climbs.max_level)
+  @learned[move.style] = Skill { ..skill, ability: min(skill.ability + gain, highest) }
 }
 
 // `chance` is the one that she had, as tired as she was. So a fall counts for less when she's

@@ -10,14 +10,14 @@ test "the chance of a hold follows a logistic curve, and is never certain either
 
 test "a style that she hasn't tried is at her starting level" {
   var skills = Skills(400)
-  skills.learn_from_hold(crimp(400))
+  skills.learn_from_hold(crimp(400), Skills(400))
   expect skills.of(:crimp).ability == 460
   expect skills.of(:slab).ability == 400
 }
 
 test "a result that was expected teaches almost nothing" {
   var skills = Skills(400)
-  skills.learn_from_hold(crimp(100))
+  skills.learn_from_hold(crimp(100), Skills(400))
   skills.learn_from_fall(crimp(900), hold_chance(-500))
   expect skills.of(:crimp).ability == 400
 }
@@ -50,7 +50,7 @@ test "a slip costs what another fall would or 30 points, whichever is less, and 
 
 test "an ability stays on the scale" {
   var strong = Skills(2_000), weak = Skills(0)
-  strong.learn_from_hold(crimp(2_000))
+  strong.learn_from_hold(crimp(2_000), Skills(2_000))
   weak.learn_from_fall(crimp(0), 500)
   expect strong.of(:crimp).ability == 2_000 and weak.of(:crimp).ability == 0
 }
