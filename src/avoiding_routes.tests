@@ -293,6 +293,73 @@ test "easing ends once she has held 12 moves in that style, over any number of s
   })
 }
 
+fn easing_crimps(seconds_left: Int, moves_left: Int) -> Text {
+  "[\{\"style\":\"crimp\",\"state\":\"easing\",\"seconds_left\":{seconds_left},"
+    + "\"moves_left\":{moves_left}}]"
+}
+
+// Ann's project is a crimp of 900, and her 20 days of sore crimps are just up. The scene is also
+// given the id of Rungs, which is twelve crimps of 100.
+fn with_easing_climber(scene: fn(TestClient, Str)) {
+  with_server(() => {
+    (ann, head) = (new_climber("ann", 500), log_in("head"))
+    rungs = set_climb(head, "Rungs", :crimp, [100; 12])
+    expect gym.name_project(ann, set_climb(head, "Far", :crimp, [900])).status() == 200
+    expect gym.mark_sore(ann, "crimp", 20).status() == 200
+    wait(20 * day)
+    scene(log_in("ann"), rungs)
+  })
+}
+
+test "easing lasts for 12 hours after her 12 moves, whatever else she holds, even over a restart" {
+  with_easing_climber((ann, rungs) => {
+    _ = top(ann, rungs, 12)
+    expect avoiding(ann).json_at("styles") == easing_crimps(43_200, moves_left: 0)
+    wait(5m)
+    expect offered(ann) == "Rungs" and ann.get("/me/next").text_at("reason") == "challenge"
+
+    wait(55m)
+    _ = top(ann, rungs, 12)
+    expect avoiding(ann).json_at("styles") == easing_crimps(39_600, moves_left: 0)
+    kill()
+    start([])
+    expect avoiding(ann).json_at("styles") == easing_crimps(39_600, moves_left: 0)
+
+    wait(11h - 1s)
+    expect avoiding(ann).json_at("styles") == easing_crimps(1, moves_left: 0)
+    wait(1s)
+    expect avoiding(ann).body == nothing_avoided
+    _ = top(ann, rungs, 12)
+    wait(5m)
+    expect offered(ann) == "Far"
+  })
+}
+
+test "her 12 moves don't make easing outlast its 14 days" {
+  with_easing_climber((ann, rungs) => {
+    wait(14 * day - 1h)
+    _ = top(ann, rungs, 12)
+    expect avoiding(ann).json_at("styles") == easing_crimps(3_600, moves_left: 0)
+    wait(1h)
+    expect avoiding(ann).body == nothing_avoided
+  })
+}
+
+test "in those last 12 hours, she can still lift the style or mark it sore again" {
+  with_easing_climber((ann, rungs) => {
+    _ = top(ann, rungs, 12)
+    wait(5m)
+    expect offered(ann) == "Rungs"
+    if each(true, false) {
+      expect ann.delete("/me/sore/crimp").body == nothing_avoided and offered(ann) == "Far"
+    } else {
+      expect gym.mark_sore(ann, "crimp", 1).text_at("styles.0.state") == "sore"
+      wait(day)
+      expect avoiding(ann).json_at("styles") == easing_crimps(1_209_600, moves_left: 12)
+    }
+  })
+}
+
 test "marking an easing style sore again starts both stages afresh" {
   with_wall(wall => {
     ann = new_climber("ann", 500)
