@@ -196,6 +196,15 @@ pub fn record(edit climber: Climber, attempt: Attempt, now: Moment) -> List<Chan
     }
   }
 
+  // Whatever she held, a style that would have been easing in the next 12 hours still is.
+  claim every style: Style {
+    every later: Moment {
+      if later - now < 12h and (old climber).has_easing(style, later) {
+        climber.has_easing(style, later)
+      }
+    }
+  }
+
   // Topping her project ends it, and no other attempt changes it.
   claim if attempt.fell_on is none and (old climber).project == attempt.climb_id {
     climber.project is none

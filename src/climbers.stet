@@ -122,5 +122,17 @@ pub fn Climber.project_can_follow(self, earlier: Climber?, now: Moment) -> Bool 
   if is_topped { @project is none } else { @project == was.project }
 }
 
+// Whether her easing styles may be as they are, in a record that follows `earlier`. An attempt
+// leaves each with 12 hours to go, or with all that it had if that's less.
+pub fn Climber.easing_can_follow(self, earlier: Climber?, now: Moment) -> Bool {
+  was = earlier else return true
+  if (@last_attempt_at, @last_session) == (was.last_attempt_at, was.last_session) { return true }
+
+  Style.all.all(style => {
+    some(:easing(had)) = was.stage_of(style, now) else return true
+    @stage_of(style, now) is some(:easing(left)) and left >= min(had, 12h)
+  })
+}
+
 // How far she has ever got on one climb, and her pass on it, which may have run out.
 pub data Progress { furthest_move: Size = 0, is_topped: Bool = false, pass: Pass? = none }

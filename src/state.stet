@@ -136,6 +136,14 @@ pub State is saved_state.Stored {
     )
     proved require kept_project
 
+    still_easing = climbers.all_changes(before.climbers, (_, old_row, new_row) => {
+      changed = access.own_record(new_row, viewer) else return true
+      changed.easing_can_follow(access.own_record(old_row, viewer), tx.now)
+    })
+
+    kept_easing = tx.keeps_rule("an attempt never ends easing in less than 12 hours", still_easing)
+    proved require kept_easing
+
     counted_once = tallies.all_changes(
       before.tallies,
       (id, _, _) => counts_once(before, after, viewer, id),

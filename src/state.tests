@@ -228,6 +228,35 @@ test "an attempt ends her project if she topped it, and otherwise leaves it alon
     == if saved == right { none } else { some(rule) }
 }
 
+// Her crimps have this long left of their easing.
+fn easing_for(left: Duration) -> Soreness {
+  Soreness { marked_at: Moment.epoch() + left - 15 * 24h, days: 1 }
+}
+
+test "an attempt never ends easing in less than 12 hours" {
+  (had, left, is_allowed) = each(
+    (24h, 12h, true),
+    (24h, 12h - 1us, false),
+    (24h, 0s, false),
+    (1h, 1h, true),
+    (1h, 1h - 1us, false),
+  )
+
+  var ann = Climber { skills: Skills(400) }
+  ann.soreness[:crimp] = easing_for(had)
+  var before = State {}, tx = saved_state.fake_tx("ann", Moment.epoch())
+  before.climbers.insert("ann", Private("ann", ann))
+
+  attempt = Attempt.of("ladder", ladder().moves, 1, :topped) else panic("no such move")
+  _ = attempts.record(edit ann, attempt, Moment.epoch())
+  ann.soreness[:crimp] = easing_for(left)
+  var after = copy before
+  after.climbers.put("ann", Private("ann", ann))
+  saved_state.run_rules(before, after, edit tx)
+  expect tx.broken_rule.map(broken => "{broken.text()}")
+    == if is_allowed { none } else { some("an attempt never ends easing in less than 12 hours") }
+}
+
 // Returns the rule that Ann breaks by raising the ladder's flag, and in another run by clearing it.
 fn broken_by_changing_flag(ann: Climber) -> Text? {
   two_stops = one_stop(800, one_stop(800))
