@@ -28,6 +28,7 @@
 14. Naming or dropping a project never changes my abilities or my session.
 15. While I'm cold, or easing in its style, I'm never offered a flagged move that's rated over 100.
 16. One attempt never raises an ability by more than 120 points.
+17. Holding moves never ends my easing in less than 12 hours.
 
 ## Other rules
 The owner has decided these:
@@ -60,7 +61,9 @@ The rest:
 - If the server's clock goes back past her last attempt, she's taken to be cold, and no rest counts
   until it catches up or she reports again.
 - Passes and sore styles go by that clock too, so setting it back makes them last longer, and can
-  bring back one whose time had run out. One that was lifted, or ended by 12 moves, stays ended.
+  bring back one whose time had run out, or the 12 hours of easing that follow her 12 moves. One that
+  was lifted stays ended, and once she has held those moves, the style doesn't go back to being sore.
+- An easing that an earlier version ended by 12 moves stays ended, whatever the clock says.
 - A pass that's sent again starts its time afresh. A repeat under the same `Idempotency-Key` doesn't,
   for a pass or a sore style, and gets the lists as they are now.
 - A removed climb can't be passed on, even in the hour when it still takes reports.

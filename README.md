@@ -134,15 +134,17 @@ her fatigue, her advice and her later falls, it counts as a slip does. Moves tha
 usual.
 
 The style is then **easing,** and no climb with a hard move in it is offered, even when she's warm.
-Her falls and flags go by the usual rules. That ends after 14 days, or once she has held 12 moves in
-that style during it. Marking a style sore again starts both stages afresh.
+Her falls and flags go by the usual rules. That ends after 14 days, or 12 hours after the report that
+completes 12 held moves in that style during it, whichever is sooner. Further moves don't shift the
+end. Marking a style sore again starts both stages afresh.
 
 `GET /me/avoiding` has two lists, whose seconds are rounded up:
 
 - `passes` has those in force on climbs that are on the wall, oldest climb first. Each has the climb's
   `id` and `name`, the `reason`, and `seconds_left` unless it's `never`.
 - `styles` goes in the order of her abilities. Each has the `style`, a `state` of `sore` or `easing`,
-  and that stage's `seconds_left`. An easing one also has `moves_left`.
+  and that stage's `seconds_left`. An easing one also has `moves_left`, which is 0 once she has held
+  her 12.
 
 ## Projects
 
@@ -213,7 +215,8 @@ and the data when the reply is made.
 - At no point in an attempt is an ability more than 120 above what it was when that attempt began.
 - A fall in a sore style lowers no ability, and teaches nothing beyond the moves that she held.
 - An attempt changes a sore or easing style only by counting the moves that she held in it while it
-  was easing.
+  was easing. Easing then ends 12 hours after the report that completes her 12 moves, or when its 14
+  days are up, whichever is sooner.
 - An accepted report that she topped her project ends it, and no other report changes it.
 
 **Flags**
@@ -234,6 +237,7 @@ every write.
 - No flag is raised or cleared by a climber who is in her first session, or for whom that move's
   style is sore.
 - No ability is lowered while its style is sore.
+- An attempt leaves each easing style with at least 12 hours to go, or all that it had if that's less.
 - No climb is erased, given other moves or put back, and changing the wall changes no climber's
   record and no move's counts or flag.
 - No climb is given a blank name.

@@ -73,6 +73,12 @@ fn after_hold(take abilities: Skills, move: Move, at_start: Skills) -> Skills {
   abilities
 }
 
+spec fn is_within_cap(abilities: Skills, before: Skills) -> Bool {
+  every style: Style {
+    abilities.of(style).ability <= before.of(style).ability + 120
+  }
+}
+
 // Her session once she has held these moves, for the fatigue that they leave her with.
 spec fn tired_by(moves: [Move], abilities: Skills, before: Session) -> Session {
   last = moves.last() else return before
@@ -113,12 +119,9 @@ pub fn record(edit climber: Climber, attempt: Attempt, now: Moment) -> List<Chan
   }
 
   // No ability ends up over 120 points above where it began, or gets there on the way.
-  claim every style: Style {
-    climber.skills.of(style).ability <= before.of(style).ability + 120
-      and every count in 0..=attempt.held.size {
-        after_holding(before, attempt.held[..count]).of(style).ability
-          <= before.of(style).ability + 120
-      }
+  claim is_within_cap(climber.skills, before)
+  claim every count in 0..=attempt.held.size {
+    is_within_cap(after_holding(before, attempt.held[..count]), before)
   }
 
   // Only a fall costs her ability, only in that move's style, and not if she fell from tiredness
@@ -184,19 +187,10 @@ pub fn record(edit climber: Climber, attempt: Attempt, now: Moment) -> List<Chan
   claim climber.last_session.moves_held == session_before.moves_held + attempt.held.size
   claim climber.last_session.is_first == session_before.is_first
 
-  // The moves that she held count toward the end of easing, and nothing else shortens a stage.
-  claim every style: Style {
-    held = attempt.held.count(move => move.style == style)
-    eased = if (old climber).has_easing(style, now) { held } else { 0 }
-    match (old climber).soreness.get(style) {
-      none => climber.soreness.get(style) is none
-      some(was) => climber.soreness.get(style) is some(marked)
-        and (marked.marked_at, marked.days) == (was.marked_at, was.days)
-        and marked.moves_held == was.moves_held + eased
-    }
-  }
+  claim every style: Style { climber.has_counted(old climber, style, attempt.held, now) }
 
   // Whatever she held, a style that would have been easing in the next 12 hours still is.
+  claim climber.easing_can_follow(old climber, now)
   claim every style: Style {
     every later: Moment {
       if later - now < 12h and (old climber).has_easing(style, later) {
@@ -220,8 +214,10 @@ pub fn record(edit climber: Climber, attempt: Attempt, now: Moment) -> List<Chan
   for at, move in attempt.held {
     invariant identical(climber.skills, after_holding(before, attempt.held[..at]))
     invariant identical(session, tired_by(attempt.held[..at], before, session_before))
-    invariant every style: Style {
-      before.of(style).ability <= climber.skills.of(style).ability <= before.of(style).ability + 120
+    invariant every style: Style { climber.skills.of(style).ability >= before.of(style).ability }
+    invariant is_within_cap(climber.skills, before)
+    invariant every count in 0..=at {
+      is_within_cap(after_holding(before, attempt.held[..count]), before)
     }
 
     chances.push(session.chance_of_holding(starting_skills.margin(move)))
@@ -229,11 +225,15 @@ pub fn record(edit climber: Climber, attempt: Attempt, now: Moment) -> List<Chan
     climber.skills.learn_from_hold(move, starting_skills)
   }
 
+  prove identical(climber.skills, after_holding(before, attempt.held))
+  prove session.fatigue() == fatigue_at_fall
   session.last_fall = none
   if attempt.fell_on is some(move) {
     (climb_id, move_number) = (attempt.climb_id, attempt.held.size + 1)
     chances.push(session.chance_of_holding(starting_skills.margin(move)))
     tired_chance = session.try_move(climber.skills.margin(move))
+    prove tired_chance
+      == hold_chance(after_holding(before, attempt.held).margin(move) - fatigue_at_fall)
     cause = falls.diagnose(Circumstances {
       fresh_chance: hold_chance(climber.skills.margin(move)),
       tired_chance,

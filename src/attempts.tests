@@ -82,8 +82,21 @@ test "only the moves that she holds in a style while it's easing bring that to a
   expect [Style.crimp, :slab].map(style => climber.soreness[style].moves_left()) == [1, 11]
 
   _ = fall_off(edit climber, moves, each(3, 21), 48h)
-  now = Moment.epoch() + each(48h, 0s)  // It stays ended even if the clock is set back.
+  now = Moment.epoch() + 60h
   expect climber.stage_of(:crimp, now) is none and climber.stage_of(:slab, now) is not none
+
+  // Setting the clock back brings back the last 12 hours, but never the soreness.
+  earlier = each(1us, 12h, 60h)
+  expect climber.stage_of(:crimp, now - earlier) == :easing(earlier)
+}
+
+test "an easing that an earlier version ended stays ended, even if the clock is set back" {
+  var climber = resting(Climber { skills: Skills(500) }, [:crimp])
+  climber.soreness[:crimp].moves_held = each(12, 13)
+  at = each(0s, 24h, 48h)
+  expect climber.stage_of(:crimp, Moment.epoch() + at) is none
+  _ = fall_off(edit climber, List.filled(20, crimp(100)), 20, at)
+  expect climber.stage_of(:crimp, Moment.epoch() + at) is none
 }
 
 test "a fall in a sore style teaches nothing, tires her as a slip does, and the holds still teach" {

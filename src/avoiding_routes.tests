@@ -267,7 +267,7 @@ test "her falls on sore crimps cost nothing, but count as falls once that's over
   })
 }
 
-test "easing ends once she has held 12 moves in that style, over any number of sessions" {
+test "easing ends 12 hours after she has held 12 moves in that style, over any number of sessions" {
   with_wall(wall => {
     ann = new_climber("ann", 500)
     _ = gym.mark_sore(ann, "crimp", 1)
@@ -288,8 +288,11 @@ test "easing ends once she has held 12 moves in that style, over any number of s
     wait(day)
     wall.warm_up(ann)
     expect avoiding(ann).int_at("styles.0.moves_left") == 1 and offered(ann) == "Rail"
-    expect top(ann, wall.rail, 1).text_at("next.climb.name") == "Edge"
+    expect top(ann, wall.rail, 1).text_at("next.climb.name") == "Ladder"
+    wait(12h)
     expect avoiding(ann).json_at("styles") == "[]"
+    wall.warm_up(ann)
+    expect offered(ann) == "Edge"
   })
 }
 

@@ -55,16 +55,38 @@ pub spec fn Climber.has_sore(self, style: Style, now: Moment) -> Bool {
 
 pub spec fn Climber.has_easing(self, style: Style, now: Moment) -> Bool {
   @soreness.get(style) is some(marked)
-    and marked.moves_held < 12
-    and marked.days * 24h <= now - marked.marked_at < (marked.days + 14) * 24h
+    and now - marked.marked_at < (marked.days + 14) * 24h
+    and if marked.moves_held < 12 {
+      now - marked.marked_at >= marked.days * 24h
+    } else {
+      marked.completed_at is some(at) and now - at < 12h
+    }
+}
+
+// The moves that she held in an easing style count toward its 12, and nothing else shortens a
+// stage. Its last 12 hours start with the report that completes them, and with no other.
+pub spec fn Climber.has_counted(
+  self,
+  before: Climber,
+  style: Style,
+  held: [Move],
+  now: Moment,
+) -> Bool {
+  eased = if before.has_easing(style, now) { held.count(move => move.style == style) } else { 0 }
+  was = before.soreness.get(style) else return @soreness.get(style) is none
+  @soreness.get(style) is some(marked)
+    and (marked.marked_at, marked.days) == (was.marked_at, was.days)
+    and marked.moves_held == was.moves_held + eased
+    and marked.completed_at
+      == if was.moves_held < 12 <= marked.moves_held { some(now) } else { was.completed_at }
 }
 
 // Counts the moves that she has just held toward the end of each style's easing.
 pub fn Climber.count_easing_moves(edit self, held: [Move], now: Moment) {
+  claim every style: Style { @has_counted(old self, style, held, now) }
+
   for style, edit marked in @soreness {
-    if marked.stage(now) is some(:easing(_)) {
-      marked.moves_held += held.count(move => move.style == style)
-    }
+    marked.count_moves(held.count(move => move.style == style), now)
   }
 }
 
@@ -128,8 +150,8 @@ pub fn Climber.easing_can_follow(self, earlier: Climber?, now: Moment) -> Bool {
   was = earlier else return true
   if (@last_attempt_at, @last_session) == (was.last_attempt_at, was.last_session) { return true }
 
-  Style.all.all(style => {
-    some(:easing(had)) = was.stage_of(style, now) else return true
+  was.soreness.all((style, marked) => {
+    some(:easing(had)) = marked.stage(now) else return true
     @stage_of(style, now) is some(:easing(left)) and left >= min(had, 12h)
   })
 }

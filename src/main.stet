@@ -19,6 +19,8 @@
 // - A report from her first session raises or clears a flag. `State.rules` refuses that.
 // - A fall in a sore style lowers an ability, or raises or clears that move's flag. `State.rules`
 //   refuses both.
+// - Holding moves ends her easing in less than 12 hours. `attempts.record` claims that it doesn't,
+//   and `State.rules` refuses it.
 // - A project outlasts her topping it, or naming or dropping one changes her abilities or her
 //   session. `State.rules` refuses both.
 // - Someone reads or changes another climber's record. The claim below and `State.rules` stop that,
