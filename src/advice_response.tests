@@ -1,4 +1,5 @@
 import server/scenarios { TestClient, day, wait }
+import ./climbs { Level }
 import ./gym { fall, log_in, new_climber, set_climb, top, with_server }
 
 with scenarios
@@ -71,5 +72,43 @@ test "the fall that flags a move gets her no cold retry, and it's a warm-up agai
     expect is_first_move_flagged(head, sandbag) and advice(ann) == "climb warm_up Ladder 97"
     _ = top(others[19], sandbag, 4)
     expect not is_first_move_flagged(head, sandbag) and advice(ann) == "climb warm_up Sandbag 96"
+  })
+}
+
+// Ten minutes ago, Ann slipped off Long, which has this many crimps of 420. The scene is also given
+// the ids of the other two climbs.
+fn after_slip_off_long(moves: Size, reached: Int, scene: fn(TestClient, [Text])) {
+  with_server(() => {
+    (ann, head) = (new_climber("ann", 500), log_in("head"))
+    ladder = set_climb(head, "Ladder", :slab, [100; 12])
+    long = set_climb(head, "Long", :crimp, List.filled(moves, Level(420)))
+    bulge = set_climb(head, "Bulge", :overhang, [470])
+    _ = top(ann, ladder, 12)
+    wait(5m)
+    expect fall(ann, long, reached).text_at("fall.cause") == "slip"
+    wait(10m)
+    scene(ann, [ladder, bulge])
+  })
+}
+
+test "after a slip, a climb that she has almost no chance on comes last" {
+  after_slip_off_long(20, reached: 12, (ann, others) => {
+    expect advice(ann) == "climb challenge Bulge 66"
+    for id in others { _ = gym.pass_on(ann, id, "busy") }
+    expect advice(ann) == "retry only_option Long 3"
+  })
+}
+
+test "a second chance needs a top_percent of 10" {
+  after_slip_off_long(
+    13,
+    reached: 8,
+    (ann, _) => expect advice(ann) == "retry second_chance Long 10",
+  )
+}
+
+test "one more move takes her second chance away" {
+  after_slip_off_long(14, reached: 8, (ann, _) => {
+    expect advice(ann).starts_with("climb challenge Bulge ")
   })
 }
