@@ -99,6 +99,7 @@ pub spec fn is_sound(advice: AdviceResponse, state: State, viewer: Viewer, now: 
       and not avoids(state, viewer, climber, offer.climb.id, now)
       and is_ready_for_flags(state, climber, offer.climb, now)
       and puts_project_first(state, viewer, climber, offer, now)
+      and puts_long_shot_last(state, viewer, climber, advice, now)
       and (advice is :retry(_)) == (climber.session_at(now).last_fall?.climb_id == offer.climb.id)
     :rest(rest) if rest.reason == "all_avoided" => is_rested
       and any id: Text { is_safe(state, viewer, climber, id, now) }
@@ -156,6 +157,24 @@ spec fn puts_project_first(
     and (not is_safe(state, viewer, climber, id, now) or avoids(state, viewer, climber, id, now))
 }
 
+// With less than one chance in ten, she's sent back to a climb only if it's her project, or no other
+// may be offered.
+spec fn puts_long_shot_last(
+  state: State,
+  viewer: Viewer,
+  climber: Climber,
+  advice: AdviceResponse,
+  now: Moment,
+) -> Bool {
+  :retry(offer) = advice else return true
+  if offer.top_percent >= 10 or offer.reason is :project { return true }
+  offer.reason is :only_option and every id: Text {
+    id == offer.climb.id
+      or not is_safe(state, viewer, climber, id, now)
+      or avoids(state, viewer, climber, id, now)
+  }
+}
+
 // She's sent home just when she has used her attempts. A timed rest leaves her rested and no
 // colder, even if she asks partway through it, unless the clock is back before her last attempt.
 spec fn is_right_rest(rest: RestResponse, climber: Climber, now: Moment) -> Bool {
@@ -177,6 +196,7 @@ fn describe(advice: Advice) -> AdviceResponse {
     :offer(offer) => result is :retry(sent) | :climb(sent)
       and sent.climb.id == offer.candidate.id
       and sent.reason == offer.purpose
+      and sent.top_percent == offer.top_chance / 10
       and (result is :retry(_)) == offer.is_retry
   }
 

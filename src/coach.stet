@@ -75,6 +75,24 @@ pub fn advise(climber: Climber, wall: [Candidate], now: Moment) -> Advice {
     offer.is_retry == (climber.session_at(now).last_fall?.climb_id == offer.candidate.id)
   }
 
+  // She has a second chance just when the fall wasn't from technique, and she has one chance in ten.
+  // Any other retry, unless it's her project, comes last.
+  claim if result is :offer(offer) {
+    may_retry = offer.is_retry and offer.purpose is not :project
+    is_hopeful = offer.top_chance >= 100
+      and climber.session_at(now).last_fall?.cause is not some(:technique)
+    (offer.purpose is :second_chance) == (may_retry and is_hopeful)
+      and (offer.purpose is :only_option) == (may_retry and not is_hopeful)
+  }
+
+  claim if result is :offer(offer) and offer.purpose is :only_option {
+    every candidate in wall {
+      candidate.id == offer.candidate.id
+        or not is_safe_to_offer(climber, candidate, now)
+        or avoids(climber, candidate, now)
+    }
+  }
+
   session = climber.session_at(now)
   if session.attempts >= climber.limits.per_session { return :rest(:limit_reached) }
   if not session.is_rested() { return :rest(:recovering(session.rest_needed())) }
