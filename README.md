@@ -107,11 +107,11 @@ Advice has an `action` and a `reason`. A retry or a climb also has the `climb` a
 | `rest` | `recovering` | She's pumped, for this many more `seconds` |
 | `retry` | `project` | Her project may be offered, and her last attempt in this session was a fall on it |
 | `climb` | `project` | Her project may be offered, and it isn't a retry |
-| `retry` | `second_chance` | She fell from tiredness, soreness or a slip, and the climb may still be offered |
+| `retry` | `second_chance` | She fell from tiredness, soreness or a slip, the climb may still be offered, and her `top_percent` is now at least 10 |
 | `climb` | `warm_up` | She hasn't yet held 12 moves. Half an hour off the wall starts the count again |
 | `climb` | `practice` | She fell from technique, and this has an easier move in that style |
 | `climb` | `challenge` | It's the nearest to an even chance, favoring those that she hasn't topped or just tried |
-| `retry` | `only_option` | She fell from technique, but nothing else suits her |
+| `retry` | `only_option` | She fell from technique or her `top_percent` is under 10, but no other climb may be offered |
 | `rest` | `all_avoided` | No climb is left, but one would be without her passes and her sore or easing styles |
 | `rest` | `nothing_to_warm_up_on`, `nothing_suitable` | No climb may be offered |
 
@@ -197,6 +197,8 @@ and the data when the reply is made.
 - If she's rested and that list leaves any climb, she's offered one. If it leaves her project, she's
   offered that. The `reason` is `project` just when the climb is her project.
 - An offer is a `retry` just when her last attempt in this session was a fall on that climb.
+- A retry with a `top_percent` under 10 is her project, or else an `only_option` when that list leaves
+  no other climb.
 - She's told `all_avoided` just when her passes and her styles are all that stop an offer.
 - She's told `limit_reached` just when she has used the session's attempts.
 - A pumped climber who has attempts left is given enough `seconds` to recover, and too few to undo her
@@ -264,7 +266,8 @@ every write.
 - That the project which is saved is the one that she named, that her other settings and repeated
   writes leave it alone, and what `GET /me/project` shows.
 - The formulas for risk, fatigue and learning, what an attempt adds to a move's expected stops, and
-  which of the safe climbs is chosen when it isn't her project, and with what `reason`.
+  which of the safe climbs is chosen when it isn't her project, and with what `reason`, beyond the rule
+  for retries above.
 - That a report from a later session does count toward a flag, and that data which an earlier version
   saved still opens and counts.
 - That other climbers can't tell that she has climbed, even by a write, unless she changes a flag, and

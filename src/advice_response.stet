@@ -35,11 +35,15 @@ pub fn for_viewer(state: State, viewer: Viewer, now: Moment) -> AdviceResponse {
   climber = access.climber(state, viewer)
   wall = wall_for(state, viewer)
 
-  // If her project is on the wall, the coach is shown it, as it's stored.
-  prove if climber.project is some(id)
-      and state.climbs.row(id) is some(climb)
-      and climb.is_on_wall() {
-    wall.has(stored_candidate(state, viewer, id, climb))
+  // The coach is shown every safe climb, as it's stored.
+  prove every id: Text {
+    if is_safe(state, viewer, climber, id, now) {
+      any candidate in wall {
+        candidate.id == id
+          and coach.is_safe_to_offer(climber, candidate, now)
+          and coach.avoids(climber, candidate, now) == avoids(state, viewer, climber, id, now)
+      }
+    }
   }
 
   advice = coach.advise(climber, wall, now)
@@ -48,17 +52,18 @@ pub fn for_viewer(state: State, viewer: Viewer, now: Moment) -> AdviceResponse {
       and offer.candidate == stored_candidate(state, viewer, offer.candidate.id, climb)
   }
 
-  prove if advice is :offer(offer) {
-    state.climbs.row(offer.candidate.id) == offer.candidate.climb
+  prove if advice is :offer(offer) and offer.purpose is :only_option {
+    every id: Text {
+      id == offer.candidate.id
+        or not is_safe(state, viewer, climber, id, now)
+        or avoids(state, viewer, climber, id, now)
+    }
   }
 
-  prove every id: Text {
-    if is_safe(state, viewer, climber, id, now) {
-      any candidate in wall {
-        coach.is_safe_to_offer(climber, candidate, now)
-          and coach.avoids(climber, candidate, now) == avoids(state, viewer, climber, id, now)
-      }
-    }
+  prove if advice is :offer(offer)
+      and offer.purpose is not :project
+      and climber.project is some(id) {
+    not is_safe(state, viewer, climber, id, now) or avoids(state, viewer, climber, id, now)
   }
 
   describe(advice)
@@ -157,8 +162,8 @@ spec fn puts_project_first(
     and (not is_safe(state, viewer, climber, id, now) or avoids(state, viewer, climber, id, now))
 }
 
-// With less than one chance in ten, she's sent back to a climb only if it's her project, or no other
-// may be offered.
+// With less than one chance in ten, she's sent back to a climb only if it's her project, or no
+// other may be offered.
 spec fn puts_long_shot_last(
   state: State,
   viewer: Viewer,

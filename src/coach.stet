@@ -19,11 +19,11 @@ pub data Candidate {
 // From the most pressing to the least.
 pub type Purpose =
   | project        // She named it.
-  | second_chance  // The fall wasn't for lack of technique, so the climb is still the right one.
+  | second_chance  // The fall wasn't for lack of technique, and she may well top it.
   | warm_up
   | practice  // It has an easier move in the style that stopped her.
   | challenge
-  | only_option  // It has just stopped her for lack of technique, but there's nothing else.
+  | only_option  // It has just stopped her, and earns no second chance, but there's nothing else.
 
 pub Purpose is Json
 
@@ -75,12 +75,12 @@ pub fn advise(climber: Climber, wall: [Candidate], now: Moment) -> Advice {
     offer.is_retry == (climber.session_at(now).last_fall?.climb_id == offer.candidate.id)
   }
 
-  // She has a second chance just when the fall wasn't from technique, and she has one chance in ten.
-  // Any other retry, unless it's her project, comes last.
+  // She has a second chance just when the fall wasn't from technique, and she has one chance in
+  // ten. Any other retry, unless it's her project, comes last.
   claim if result is :offer(offer) {
     may_retry = offer.is_retry and offer.purpose is not :project
-    is_hopeful = offer.top_chance >= 100
-      and climber.session_at(now).last_fall?.cause is not some(:technique)
+    is_hopeful =
+      offer.top_chance >= 100 and climber.session_at(now).last_fall?.cause is not some(:technique)
     (offer.purpose is :second_chance) == (may_retry and is_hopeful)
       and (offer.purpose is :only_option) == (may_retry and not is_hopeful)
   }
@@ -208,7 +208,11 @@ fn appraise(climber: Climber, session: Session, candidate: Candidate) -> Offer {
   is_retry = session.last_fall is some(last) and last.climb_id == candidate.id
   purpose: Purpose = match session.last_fall {
     _ if climber.project == candidate.id => :project
-    some(fall) if is_retry => if fall.cause is :technique { :only_option } else { :second_chance }
+    some(fall) if is_retry => if is_worth_retrying(fall, top_chance) {
+      :second_chance
+    } else {
+      :only_option
+    }
     _ if not session.is_warm() => :warm_up
     some(fall) if is_practice(climber.skills, fall, candidate.climb, top_chance) => :practice
     else => :challenge
@@ -225,6 +229,12 @@ fn chance_of_topping(abilities: Skills, session: Session, moves: [Move]) -> Chan
   }
 
   millionths / 1_000
+}
+
+const least_retry_chance: Chance = 100
+
+fn is_worth_retrying(fall: Fall, top_chance: Chance) -> Bool {
+  fall.cause is not :technique and top_chance >= least_retry_chance
 }
 
 // Practice is no use on a climb that would stop her somewhere else.

@@ -70,6 +70,16 @@ test "tiredness, soreness or a slip gets a retry, and weak technique gets practi
   expect choice(fallen_climber(:technique), [project]) == "only_option project"
 }
 
+test "with under one chance in ten, a retry comes last, unless it's her project" {
+  climber = fallen_climber(each(:tiredness, :soreness, :slip))
+  (likely, unlikely) = (one_move("project", :crimp, 589), one_move("project", :crimp, 590))
+  other = one_move("other", :slab, 0)
+  expect choice(climber, [likely, other]) == "second_chance project"
+  expect choice(climber, [unlikely, other]) == "challenge other"
+  expect choice(climber, [unlikely]) == "only_option project"
+  expect choice(naming(climber, "project"), [unlikely, other]) == "project project"
+}
+
 test "a pumped climber rests first" {
   (pumped, wall) = (climber_in(Session { moves_held: 12, pump: 40 }), [one_move("a", :slab, 500)])
   expect choice(pumped, wall) == "rest 300"

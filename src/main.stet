@@ -6,6 +6,8 @@
 //   Or she's passing on it, or it has a move in a sore style or a hard move in an easing one.
 //   A flagged move over 100 is hard for everyone.
 //   A route can get an offer only from `advice_response.current`, which claims that none is.
+// - She's sent back to a climb with under one chance in ten, though it isn't her project and
+//   there's another. `advice_response.current` claims that she isn't.
 // - A fall from tiredness lowers an ability, or a slip lowers one by over 30 points.
 //   `attempts.record` claims that neither does, and `State.rules` refuses both.
 // - One attempt raises an ability by over 120 points. `attempts.record` claims that none does, even
