@@ -161,6 +161,27 @@ test "if the clock is set back, she's cold, and her attempts still count" {
   })
 }
 
+test "after the clock steps back, a new report leaves her warm" {
+  step = each(10s, 50s, 59s, 1m, 2m)
+  with_server(() => {
+    (ann, ladder) = (new_climber("ann", 500), set_climb(log_in("head"), "Ladder", :slab, [100; 12]))
+    _ = top(ann, ladder, 12)
+    move_clock(0s - step)
+    wait(5s)
+    reply = top(ann, ladder, 12)
+    expect reply.int_at("session.attempts") == 2 and reply.int_at("session.warm_up_moves_left") == 0
+
+    for pause in [0s, 20s, 40s] {
+      wait(pause)
+      session = ann.get("/me/session")
+      expect session.int_at("attempts") == 2 and session.int_at("warm_up_moves_left") == 0
+    }
+
+    move_clock(0s - 4h)
+    expect ann.get("/me/session").int_at("warm_up_moves_left") == 12
+  })
+}
+
 test "a repeated report has the same fall, but not an offer that has since become unsafe" {
   with_server(() => {
     (ann, head) = (new_climber("ann", 500), log_in("head"))
