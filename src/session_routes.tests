@@ -1,4 +1,5 @@
-import server/scenarios { TestClient, move_clock, wait }
+import random
+import server/scenarios { TestClient, kill, move_clock, start, wait }
 import ./climbs { Move }
 import ./gym { log_in, new_climber, set_climb, sign_up, top, with_server }
 
@@ -179,6 +180,39 @@ test "after the clock steps back, a new report leaves her warm" {
 
     move_clock(0s - 4h)
     expect ann.get("/me/session").int_at("warm_up_moves_left") == 12
+  })
+}
+
+// Up to two minutes, and often close to one, which is as long as a change's time will stand still.
+fn some_time(edit rng: random.Rng) -> Duration {
+  if rng.below(3) == 0 { return 1m + Duration.from_ms(rng.below(3) - 1) }
+  Duration.from_ms(rng.below(120_000))
+}
+
+test "whatever the clock did before, her report counts from then on" (seed: Int) {
+  with_server(() => {
+    (ann, bo) = (new_climber("ann", 500), new_climber("bo", 500))
+    ladder = set_climb(log_in("head"), "Ladder", :slab, [100; 12])
+    var rng = random.new(seed)
+    for round in 1..=50 {
+      for _ in 0..rng.below(4) {
+        match rng.below(8) {
+          0..=3 => move_clock(0s - some_time(edit rng))
+          4 | 5 => wait(some_time(edit rng))
+          6 => expect top(bo, ladder, 12).status() == 201
+          else => {
+            kill()
+            start([])
+          }
+        }
+      }
+
+      reply = top(ann, ladder, 12)
+      expect reply.int_at("session.attempts") == round
+      expect reply.int_at("session.warm_up_moves_left") == 0
+      wait(some_time(edit rng))
+      expect ann.get("/me/session").int_at("warm_up_moves_left") == 0
+    }
   })
 }
 
