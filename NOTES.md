@@ -58,8 +58,9 @@ The rest:
 - A climb can't be edited. To change a rating, remove the climb and add it again.
 - Her starting level is given once, and is trusted until her results correct it. New limits apply
   at once, even in the middle of a session.
-- If the server's clock goes back past her last attempt, she's taken to be cold, and no rest counts
-  until it catches up or she reports again.
+- While the server's clock is behind her last attempt, no rest counts. Up to a minute behind, it's as if
+  no time had passed. Any further, and she's taken to be cold, until it's within that minute or she
+  reports again.
 - Passes and sore styles go by that clock too, so setting it back makes them last longer, and can
   bring back one whose time had run out, or the 12 hours of easing that follow her 12 moves. One that
   was lifted stays ended, and once she has held those moves, the style doesn't go back to being sore.

@@ -189,7 +189,8 @@ against the right climb.
 and the data when the reply is made.
 - She's never offered:
   - a removed climb
-  - a hard climb before she has warmed up
+  - a hard climb before she has warmed up. A clock that's up to a minute behind her last attempt
+    counts as no time having passed
   - a climb past either of her limits
   - a move over 100 points above her, unless it's on her project
   - a climb that she's passing on, any move in a sore style, or a hard move in an easing one
@@ -276,6 +277,7 @@ every write.
   truth on average, even if they cut their rests short. No real climber's data has been tried.
 - Who may appoint setters and read reports, that deleting an account erases her record, and that
   saved attempts survive crashes and full disks.
+- That a report of 12 held moves leaves her warm, however the clock was set back before it.
 - That a read which overlaps her report doesn't call her cold, on real threads. That takes a minute
   or two, so it's run by hand, as `slow/overlap.py tmp/main`.
 

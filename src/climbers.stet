@@ -94,7 +94,7 @@ pub fn Climber.session_at(self, now: Moment) -> Session {
   spec pause = @last_attempt_at.map(at => now - at)
 
   claim result.moves_held
-    == if pause is some(time) and 0s <= time < 30m { @last_session.moves_held } else { 0 }
+    == if pause is some(time) and -1m <= time < 30m { @last_session.moves_held } else { 0 }
   claim if pause is some(time) and time < 3h {
     identical(result, Session { ..@last_session, pump: result.pump, moves_held: result.moves_held })
   } else {

@@ -115,7 +115,7 @@ fn why_nothing_is_left(climber: Climber, session: Session, wall: [Candidate]) ->
 // The promises in README.md, in terms of what's stored. It shares no rule or limit with the code.
 pub spec fn is_safe_to_offer(climber: Climber, candidate: Candidate, now: Moment) -> Bool {
   (id, climb, last) = (candidate.id, candidate.climb, climber.last_session)
-  is_warm = climber.last_attempt_at is some(at) and 0s <= now - at < 30m and last.moves_held >= 12
+  is_warm = climber.last_attempt_at is some(at) and -1m <= now - at < 30m and last.moves_held >= 12
   is_same_session = climber.last_attempt_at is some(at) and now - at < 3h
   has_attempts_left = not is_same_session
     or (last.attempts < climber.limits.per_session

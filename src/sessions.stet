@@ -73,11 +73,16 @@ pub fn Session.try_move(edit self, margin: Int) -> Chance {
   chance
 }
 
+// A change's time stands still while the clock is up to this far behind it, so even the attempt
+// that she has just reported can seem this far in the future.
+const max_clock_lag = 1m
+
 // The session as it stands once she has been off the wall for `pause`. That's negative if the clock
-// has been set back. Nobody then knows how long it's been, so she's taken to be tired and cold.
+// has been set back. Up to `max_clock_lag`, that counts as no time. Beyond it, nobody knows how
+// long it's been, so she's taken to be tired and cold.
 pub fn Session.after_break(self, pause: Duration) -> Session {
   claim result.pump <= @pump
-  claim result.moves_held == if 0s <= pause < 30m { @moves_held } else { 0 }
+  claim result.moves_held == if -1m <= pause < 30m { @moves_held } else { 0 }
 
   // A shorter break changes only her pump and her warm-up.
   claim if pause < 3h {
@@ -88,7 +93,7 @@ pub fn Session.after_break(self, pause: Duration) -> Session {
 
   if pause >= ending_break { return Session {} }
   recovered = max(pause.seconds(), 0) / recovery_per_point.seconds()
-  moves_held = if 0s <= pause < cooling_break { @moves_held } else { 0 }
+  moves_held = if -max_clock_lag <= pause < cooling_break { @moves_held } else { 0 }
   Session { ..self, pump: max(@pump - recovered, 0), moves_held }
 }
 

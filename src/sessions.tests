@@ -30,3 +30,9 @@ test "a clock that's set back gives no rest, no warmth and no new attempts" {
   session = after_work(60).after_break(0s - 24h)
   expect session.fatigue() == 63 and not session.is_warm() and session.attempts == 1
 }
+
+test "a clock that's up to a minute behind counts as no time" {
+  session = after_work(60)
+  expect session.after_break(0s - each(1us, 1m)) == session
+  expect not session.after_break(0s - 1m - 1us).is_warm()
+}
