@@ -17,7 +17,7 @@ data Tally { climbers: Int, stopped: Int, harder_than_rated: Bool }
 data Report is Json { moves: List<Tally> }
 data Profile is Json { abilities: Map<Text, Int> }
 data Session is Json { attempts: Int }
-data Advice is Json { action: Text, reason: Text }
+data Advice is Json { action: Text, reason: Text, climb: Climb? }
 data Recorded is Json { session: Session, next: Advice }
 data SoreStyle { style: Text, state: Text }
 data Avoiding is Json { passes: List<Climb>, styles: List<SoreStyle> }
@@ -83,6 +83,10 @@ fn check_old_store(head: web.Client) {
   avoided = signed_in("ann").get_json<Avoiding>("/me/avoiding")
   if avoided != Avoiding { passes: [], styles: [] } { panic("an old record avoids something") }
   if project_id(signed_in("ann")) is not none { panic("an old record has a project") }
+
+  // Sandbag's old flag keeps it out of a cold climber's warm-up.
+  warm_up = signed_in("dee").get_json<Advice>("/me/next").climb
+  if warm_up?.id != suspect.id { panic("the warm-up is wrong") }
 
   // Dee is in her first session, and Cat is past hers.
   _ = fall(signed_in("dee"), suspect.id, 1)
