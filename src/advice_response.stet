@@ -70,7 +70,7 @@ pub fn for_viewer(state: State, viewer: Viewer, now: Moment) -> AdviceResponse {
 }
 
 // The climbs on the wall, oldest first, each with its flags and what her record says about it.
-pub fn wall_for(state: State, viewer: Viewer) -> List<Candidate> {
+fn wall_for(state: State, viewer: Viewer) -> List<Candidate> {
   claim every candidate in result {
     state.climbs.row(candidate.id) is some(climb)
       and candidate == stored_candidate(state, viewer, candidate.id, climb)

@@ -4,10 +4,8 @@ import json { Json }
 import server/http { Request, Response, SignedIn }
 import server/verbs { Verbs }
 import ./access { Viewer }
-import ./advice_response
 import ./climbers { Climber, Progress }
 import ./climbs { Style }
-import ./coach { Candidate }
 import ./passes { Pass, Reason }
 import ./present
 import ./soreness { Days, Soreness }
@@ -27,12 +25,17 @@ pub data AvoidingResponse is Json { passes: List<PassResponse>, styles: List<Sty
 
 fn whole_seconds(time: Duration) -> Int { time.round_up(1s).seconds() }
 
-fn describe_passes(wall: [Candidate], now: Moment) -> List<PassResponse> {
-  wall.filter_map(candidate => {
-    pass = try candidate.pass
+fn describe_passes(state: State, viewer: Viewer, now: Moment) -> List<PassResponse> {
+  wall = state.climbs
+    .all_with_key(it => it.is_on_wall, true)
+    .to_list()
+    .map(((id, climb)) => { (id, climb.name, access.progress(state, viewer, id).pass) })
+
+  wall.filter_map(((id, name, stored)) => {
+    pass = try stored
     if not pass.is_in_force(now) { return none }
     seconds_left = pass.time_left(now).map(left => whole_seconds(left))
-    PassResponse { id: candidate.id, name: candidate.climb.name, reason: pass.reason, seconds_left }
+    PassResponse { id, name, reason: pass.reason, seconds_left }
   })
 }
 
@@ -58,8 +61,10 @@ fn show_avoiding(caller: SignedIn<Text>) -> AvoidingResponse {
 
 pub fn avoiding_of(state: State, viewer: Viewer, now: Moment) -> AvoidingResponse {
   climber = access.climber(state, viewer)
-  wall = advice_response.wall_for(state, viewer)
-  AvoidingResponse { passes: describe_passes(wall, now), styles: describe_styles(climber, now) }
+  AvoidingResponse {
+    passes: describe_passes(state, viewer, now),
+    styles: describe_styles(climber, now),
+  }
 }
 
 // A change's reply is kept for repeats, and the lists go stale, so they're read once it's saved.
