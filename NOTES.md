@@ -1,14 +1,10 @@
 # Notes
 
 ## Open questions
-- **Should a project ever override rules 2, 3, 4 or 11?** Its ticket offers it to a rested climber
-  "ahead of any other climb", and names none of those rules, so here they all outrank it. It isn't
-  offered while it's hard and she's cold, past either of her limits, once it's removed, or while a
-  pass or a sore or easing style rules it out. She then gets the usual advice, with no word of why, and
-  it's still her project. The only limit that it lifts is the one on moves over 100 points above her.
-- **Should a removed climb stop being her project?** The ticket doesn't say. Here it stays until she
-  drops or replaces it, or reports a top in the hour when it still takes reports. She may even name
-  one, though a pass on one gets 409. It's never offered.
+- **Is it all right that any member, and not just a setter, can now probe a climber's ability?** The
+  owner accepts that a climber might guess a flag from her advice. But whether a fall raises a flag
+  depends on the ability of whoever fell, so someone with made-up accounts could narrow that down by
+  watching her own warm-up. Here rule 7 is taken to allow that, and README.md warns of it.
 
 ## Rules that must always hold
 1. A fall says nothing about the moves above it, either about me or about those moves.
@@ -46,6 +42,9 @@ The owner has decided these:
 - Her passes and her sore or easing styles are part of her record, so rule 7 covers them. Setting or
   lifting one isn't an attempt, and never starts or prolongs a session.
 - Her project is part of her record too. Naming or dropping it isn't an attempt either.
+- The rules that must always hold outrank her project. While one of them rules it out, she gets the
+  usual advice, with no word of why, and it's still her project.
+- A removed climb can stay or become her project, though it's never offered.
 
 The rest:
 - An attempt is recorded even if it goes against the advice or her limits, and any move that she
@@ -74,6 +73,7 @@ The rest:
 - A project that isn't hard for her is offered even before she's warm.
 - Naming or dropping a project isn't done again for a repeat under the same `Idempotency-Key`, which
   gets her project as it is now.
+- Only a `second_chance` needs a `top_percent` of 10. A `warm_up` or a `challenge` may have less.
 - Of two climbs that suit her equally, the older is offered.
 - A move's tally counts what happened the first time that each climber reached it.
 - A move is flagged once it has stopped at least 3 climbers, and the excess over what was expected

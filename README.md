@@ -109,7 +109,7 @@ Advice has an `action` and a `reason`. A retry or a climb also has the `climb` a
 | `climb` | `project` | Her project may be offered, and it isn't a retry |
 | `retry` | `second_chance` | She fell from tiredness, soreness or a slip, the climb may still be offered, and her `top_percent` is now at least 10 |
 | `climb` | `warm_up` | She hasn't yet held 12 moves. Half an hour off the wall starts the count again |
-| `climb` | `practice` | She fell from technique, and this has an easier move in that style |
+| `climb` | `practice` | She fell from technique, this has an easier move in that style that's rated less than 150 below her, and her `top_percent` is at least 25 |
 | `climb` | `challenge` | It's the nearest to an even chance, favoring those that she hasn't topped or just tried |
 | `retry` | `only_option` | She fell from technique or her `top_percent` is under 10, but no other climb may be offered |
 | `rest` | `all_avoided` | No climb is left, but one would be without her passes and her sore or easing styles |
