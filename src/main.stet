@@ -4,8 +4,9 @@
 // - A fall teaches something about the moves above it. An `Attempt` doesn't hold them.
 // - A climb is offered that's been removed, is hard for a cold climber or is past her limits.
 //   Or she's passing on it, or it has a move in a sore style or a hard move in an easing one.
-//   A flagged move over 100 is hard for everyone.
 //   A route can get an offer only from `advice_response.current`, which claims that none is.
+// - A flagged move over 100 is offered to a climber who is cold, or easing in its style. It counts
+//   as hard, and `advice_response.current` claims that it's never offered then.
 // - She's sent back to a climb with under one chance in ten, though it isn't her project and
 //   there's another. `advice_response.current` claims that she isn't.
 // - A fall from tiredness lowers an ability, or a slip lowers one by over 30 points.
