@@ -112,3 +112,26 @@ test "one more move takes her second chance away" {
     expect advice(ann).starts_with("climb challenge Bulge ")
   })
 }
+
+test "practice needs a move that's less than 150 below her, and a top_percent of 25" {
+  (difficulty, expected) = each(
+    (Level(341), "climb challenge Drill 97"),
+    (Level(342), "climb practice Drill 97"),
+    (Level(533), "climb practice Drill 25"),
+    (Level(534), "climb challenge Drill 24"),
+  )
+
+  with_server(() => {
+    (ann, head) = (new_climber("ann", 500), log_in("head"))
+    ladder = set_climb(head, "Ladder", :slab, [100; 12])
+    crux = set_climb(head, "Crux", :crimp, [600])
+    _ = top(ann, ladder, 12)
+    wait(5m)
+    expect fall(ann, crux, 1).text_at("fall.cause") == "technique"
+    expect ann.get("/me/profile").int_at("abilities.crimp") == 491
+
+    wait(5m)
+    _ = set_climb(head, "Drill", :crimp, [difficulty])
+    expect advice(ann) == expected
+  })
+}

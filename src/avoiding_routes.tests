@@ -229,6 +229,41 @@ test "each style is marked and ended by itself, and they're listed as her abilit
   })
 }
 
+test "a repeat doesn't mark a style sore again, and gets the lists as they are now" {
+  with_server(() => {
+    ann = new_climber("ann", 500)
+    keyed = ann.with_header("idempotency-key", "key-1")
+    _ = gym.mark_sore(keyed, "crimp", 1)
+    wait(1h)
+    repeat = gym.mark_sore(keyed, "crimp", 1)
+    expect repeat.status() == 200 and repeat.header("x-already-done") == "1"
+    expect repeat.int_at("styles.0.seconds_left") == 82_800
+
+    _ = ann.delete("/me/sore/crimp")
+    expect gym.mark_sore(keyed, "crimp", 1).body == nothing_avoided
+  })
+}
+
+test "a repeated lift doesn't end a pass or a sore style that she has set since" {
+  with_server(() => {
+    (ann, edge) = (new_climber("ann", 500), set_climb(log_in("head"), "Edge", :crimp, [500]))
+    lifts = [
+      (ann.with_header("idempotency-key", "key-1"), "/me/passes/{edge}"),
+      (ann.with_header("idempotency-key", "key-2"), "/me/sore/crimp"),
+    ]
+
+    for (keyed, path) in lifts { expect keyed.delete(path).body == nothing_avoided }
+    _ = pass_on(ann, edge, "never")
+    _ = gym.mark_sore(ann, "crimp", 1)
+    for (keyed, path) in lifts {
+      repeat = keyed.delete(path)
+      expect repeat.status() == 200 and repeat.header("x-already-done") == "1"
+      expect repeat.text_at("passes.0.name") == "Edge"
+      expect repeat.json_at("styles") == `[{"style":"crimp","state":"sore","seconds_left":86400}]`
+    }
+  })
+}
+
 test "she's offered no crimp while that's sore, and only an easy one while it's easing" {
   with_wall(wall => {
     ann = wall.warm_climber("ann")

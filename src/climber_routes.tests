@@ -1,5 +1,5 @@
-import server/scenarios
-import ./gym { new_climber, sign_up, with_server }
+import server/scenarios { day, wait }
+import ./gym { log_in, new_climber, set_climb, sign_up, top, with_server }
 
 with scenarios
 
@@ -24,5 +24,44 @@ test "a climber sets her own limits" {
     expect ann.put("/me/limits", `{"per_session":0,"per_climb":2}`).status() == 400
     expect ann.put("/me/limits", `{"per_session":9}`).status() == 400
     expect ann.get("/me/profile").json_at("limits") == limits
+  })
+}
+
+test "she can give her limits with her level, but not just one of them" {
+  with_server(() => {
+    ladder = set_climb(log_in("head"), "Ladder", :slab, [100; 12])
+    (ann, bo) = (sign_up("ann"), sign_up("bo"))
+    created = ann.post("/me/profile", `{"level":500,"limits":{"per_session":2,"per_climb":1}}`)
+    expect created.status() == 201
+    expect created.json_at("limits") == `{"per_session":2,"per_climb":1}`
+
+    _ = top(ann, ladder, 12)
+    wait(5m)
+    expect ann.get("/me/next").text_at("reason") == "nothing_suitable"
+    expect top(ann, ladder, 12).text_at("next.reason") == "limit_reached"
+
+    refused = bo.post("/me/profile", `{"level":500,"limits":{"per_session":2}}`)
+    expect refused.status() == 400 and refused.text_at("field") == "limits.per_climb"
+    expect bo.get("/me/profile").text_at("error") == "no_profile"
+  })
+}
+
+test "new limits leave her passes and her sore or easing styles alone" {
+  with_server(() => {
+    (ann, head) = (new_climber("ann", 500), log_in("head"))
+    ladder = set_climb(head, "Ladder", :slab, [100; 12])
+    edge = set_climb(head, "Edge", :crimp, [500])
+    _ = gym.mark_sore(ann, "slab", 1)
+    wait(day)
+    _ = gym.fall(ann, ladder, 6)
+    _ = gym.mark_sore(ann, "crimp", 7)
+    before = gym.pass_on(ann, edge, "never")
+
+    expect ann.put("/me/limits", `{"per_session":5,"per_climb":3}`).status() == 200
+    after = ann.get("/me/avoiding")
+    expect after.body == before.body and after.text_at("passes.0.name") == "Edge"
+    expect after.json_at("styles")
+      == `[{"style":"crimp","state":"sore","seconds_left":604800},`
+        + `{"style":"slab","state":"easing","seconds_left":1209600,"moves_left":7}]`
   })
 }

@@ -33,6 +33,26 @@ test "setters see the move that stops climbers who should hold it, even once it'
   })
 }
 
+test "the flagged climbs are listed in pages, which skip the others" {
+  with_server(() => {
+    head = log_in("head")
+    ladder = set_climb(head, "Ladder", :slab, [100; 12])
+    ids = ["One", "Two", "Three"].map(name => set_climb(head, name, :crimp, [300]))
+    climbers = ["ann", "bea", "cat"].map(name => new_climber(name, 600))
+    for climber in climbers { _ = top(climber, ladder, 12) }
+    wait(day)
+    for climber in climbers {
+      for id in [ids[0], ids[2]] { _ = fall(climber, id, 1) }
+    }
+
+    first = head.get("/reports?limit=1")
+    expect first.int_at("climbs.size") == 1 and first.text_at("climbs.0.name") == "One"
+    second = head.get("/reports?limit=1&from={first.text_at("next")}")
+    expect second.int_at("climbs.size") == 1 and second.text_at("climbs.0.name") == "Three"
+    expect not second.body.contains(`"next"`)
+  })
+}
+
 test "a move isn't blamed for stopping climbers who were too tired to hold it" {
   with_server(() => {
     head = log_in("head")

@@ -244,6 +244,24 @@ test "a repeated report has the same fall, but not an offer that has since becom
   })
 }
 
+test "a report that's sent again after its key's day is up counts anew" {
+  with_server(() => {
+    ladder = set_climb(log_in("head"), "Ladder", :slab, [100; 12])
+    keyed = new_climber("ann", 500).with_header("idempotency-key", "key-1")
+    _ = top(keyed, ladder, 12)
+    wait(23h)
+    repeat = top(keyed, ladder, 12)
+    expect repeat.status() == 201 and repeat.header("x-already-done") == "1"
+    expect repeat.int_at("session.attempts") == 0
+    expect repeat.int_at("session.warm_up_moves_left") == 12
+
+    wait(3h)
+    late = top(keyed, ladder, 12)
+    expect late.status() == 201 and not late.contains("x-already-done")
+    expect late.int_at("session.attempts") == 1 and late.int_at("session.warm_up_moves_left") == 0
+  })
+}
+
 test "a session takes as many reports as the highest limit allows, and no more" {
   set_time_limit(2m)
   with_server(() => {
