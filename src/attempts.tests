@@ -1,13 +1,9 @@
-import ./climbs { Level }
+import ./fixtures { attempt_on, crimp, slab }
 import ./soreness { Soreness }
-
-fn crimp(difficulty: Level) -> Move { Move { style: :crimp, difficulty } }
-
-fn slab(difficulty: Level) -> Move { Move { style: :slab, difficulty } }
 
 // Returns what the fall was put down to.
 fn fall_off(edit climber: Climber, moves: Moves, reached: Int, at: Duration) -> falls.Cause? {
-  attempt = Attempt.of("arete", moves, reached, :fell) else panic("no such move")
+  attempt = attempt_on("arete", moves, reached, :fell)
   _ = record(edit climber, attempt, Moment.epoch() + at)
   climber.last_session.last_fall?.cause
 }
@@ -51,14 +47,14 @@ test "fatigue that doubles a tiny risk is no excuse, and the slip costs no more 
 test "topping a climb leaves no fall to work on" {
   var climber = Climber { skills: Skills(500) }
   _ = fall_off(edit climber, [crimp(500)], 1, 0s)
-  top = Attempt.of("arete", [crimp(500)], 1, :topped) else panic("no such move")
+  top = attempt_on("arete", [crimp(500)], 1, :topped)
   expect record(edit climber, top, Moment.epoch() + 10m).size == 1
   expect climber.last_session.last_fall is none and climber.last_session.attempts_on("arete") == 2
 }
 
 test "a hold doesn't raise the chance that the next move is judged by, but it counts in a fall" {
   var climber = Climber { skills: Skills(500) }
-  attempt = Attempt.of("arete", [crimp(500), crimp(500)], 2, :fell) else panic("no such move")
+  attempt = attempt_on("arete", [crimp(500), crimp(500)], 2, :fell)
   expect record(edit climber, attempt, Moment.epoch()) == [500, hold_chance(-12)]
 
   // The hold took her to 560, where she'd usually hold the second move.
@@ -104,7 +100,7 @@ test "a fall in a sore style teaches nothing, tires her as a slip does, and the 
   var sore = resting(start, [:crimp]), topper = start
   expect fall_off(edit sore, [crimp(500), crimp(450)], 2, 0s) == :soreness
 
-  top = Attempt.of("arete", [crimp(500)], 1, :topped) else panic("no such move")
+  top = attempt_on("arete", [crimp(500)], 1, :topped)
   _ = record(edit topper, top, Moment.epoch())
   expect sore.skills == topper.skills and sore.skills.of(:crimp).ability == 560
   expect sore.last_session.pump == topper.last_session.pump + 5

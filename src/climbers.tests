@@ -1,18 +1,12 @@
-import ./attempts { Attempt }
 import ./climbs { Move }
 import ./falls { Cause, Fall }
+import ./fixtures
 
 const start = Moment.epoch()
 const later = start + 10m
 
-fn after_slip(take climber: Climber, climb_id: Str, now: Moment) -> Climber {
-  moves = [Move { style: :crimp, difficulty: 100 }]
-  _ = attempts.record(
-    edit climber,
-    Attempt.of(climb_id, moves, 1, :fell) else panic("no such move"),
-    now,
-  )
-  climber
+fn after_slip(climber: Climber, climb_id: Str, now: Moment) -> Climber {
+  fixtures.after_easy_crimp(climber, climb_id, :fell, now)
 }
 
 test "a record starts with no attempts" {

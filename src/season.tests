@@ -5,6 +5,7 @@ import ./attempts { Attempt }
 import ./climbers { Climber, Progress }
 import ./climbs { Climb, Move, Style }
 import ./coach { Candidate }
+import ./fixtures { attempt_on }
 import ./skills { Skills }
 import ./tallies { Tally, empty_tally }
 
@@ -60,12 +61,10 @@ fn Person.climb(edit self, edit rng: random.Rng, number: Int, climb: Climb) -> A
     margin = F64(@true_ability(move.style) - difficulty)
     chance = 1.0 / (1.0 + ((@pump - margin) / 45.0).exp())
     @pump += 1.0 + 15.0 / (1.0 + (margin / 80.0).exp())
-    if rng.float() >= chance {
-      return Attempt.of(climb.name, climb.moves, at + 1, :fell) else panic("no such move")
-    }
+    if rng.float() >= chance { return attempt_on(climb.name, climb.moves, at + 1, :fell) }
   }
 
-  Attempt.of(climb.name, climb.moves, climb.moves.size, :topped) else panic("no such move")
+  attempt_on(climb.name, climb.moves, climb.moves.size, :topped)
 }
 
 // She comes in `visits` times before the wall is reset, and climbs what she's offered.

@@ -1,4 +1,4 @@
-fn crimp(difficulty: Level) -> Move { Move { style: :crimp, difficulty } }
+import ./fixtures { crimp }
 
 test "the chance of a hold follows a logistic curve, and is never certain either way" {
   for margin in -4_000..=4_000 {

@@ -1,16 +1,17 @@
 // These tests break each rule in `State.rules` on purpose. The routes never do, so nothing else
 // would notice if a rule were weakened or removed.
 import server/members
-import ./attempts { Attempt }
+import ./attempts { Outcome }
 import ./climbers { Limits }
-import ./climbs { Move, Style }
+import ./climbs { Style }
+import ./fixtures {
+  after_easy_crimp, attempt_on, change_by, crimp, rule_broken, rule_broken_by_saving,
+}
 import ./sessions { Session }
 import ./skills { Chance, Skills }
 import ./soreness { Soreness }
 
-fn ladder() -> Climb {
-  Climb { name: "Ladder", moves: [Move { style: :crimp, difficulty: 100 }] }
-}
+fn ladder() -> Climb { Climb { name: "Ladder", moves: [crimp(100)] } }
 
 fn removed_ladder() -> Climb { Climb { ..ladder(), removed_at: Moment.epoch() } }
 
@@ -19,7 +20,7 @@ fn record_of(owner: Str) -> Private<Climber> { Private(owner, Climber { skills: 
 // Adds one climber who fell, and had this chance of holding the move.
 fn one_stop(chance: Chance = 900, earlier: Tally = empty_tally) -> Tally {
   var counts: List<Tally> = [earlier], progress = Progress {}
-  attempt = Attempt.of("ladder", ladder().moves, 1, :fell) else panic("no such move")
+  attempt = attempt_on("ladder", ladder().moves, 1, :fell)
   tallies.count_attempt(
     edit counts,
     edit progress,
@@ -39,38 +40,35 @@ fn Tally.with_counts(take self, climbers: Size, stopped: Size) -> Tally {
 
 // Returns the rule that this edit breaks, starting from a State that has one climb on the wall,
 // one that's been removed, and Ann's record. She was stopped by the removed climb's first move.
-fn broken_rule(user_id: Str, role: Int, make_edit: fn(edit State)) -> Text? {
+fn broken_by(member_id: Str, role: Int, make_edit: fn(edit State)) -> Text? {
   var before = State {}
   before.climbs.insert("ladder", ladder())
   before.climbs.insert("gone", removed_ladder())
   before.climbers.insert("ann", record_of("ann"))
   before.tallies.insert("gone", [one_stop()])
   before.progress.insert(("ann", "gone"), Private("ann", Progress { furthest_move: 1 }))
-  var after = copy before, tx = saved_state.fake_tx(user_id, Moment.epoch(), role)
-  make_edit(edit after)
-  saved_state.run_rules(before, after, edit tx)
-  tx.broken_rule.map(broken => "{broken.text()}")
+  rule_broken(before, change_by(member_id, role), make_edit)
 }
 
 test "only a setter can change the wall" {
-  expect broken_rule("sam", 1, state => state.climbs.insert("new", ladder())) is none
-  expect broken_rule("ann", 0, state => state.climbs.insert("new", ladder()))
+  expect broken_by("sam", 1, state => state.climbs.insert("new", ladder())) is none
+  expect broken_by("ann", 0, state => state.climbs.insert("new", ladder()))
     == "only a setter can change the wall"
 }
 
 test "a climb can be removed, but not erased, given other moves or put back" {
   rule = "a climb is never erased, given other moves or put back"
-  harder = Climb { ..ladder(), moves: [Move { style: :crimp, difficulty: 900 }] }
-  expect broken_rule("sam", 1, state => state.climbs.put("ladder", removed_ladder())) is none
-  expect broken_rule("sam", 1, state => state.climbs.remove("ladder")) == rule
-  expect broken_rule("sam", 1, state => state.climbs.remove("gone")) == rule
-  expect broken_rule("sam", 1, state => state.climbs.put("ladder", harder)) == rule
-  expect broken_rule("sam", 1, state => state.climbs.put("gone", ladder())) == rule
+  harder = Climb { ..ladder(), moves: [crimp(900)] }
+  expect broken_by("sam", 1, state => state.climbs.put("ladder", removed_ladder())) is none
+  expect broken_by("sam", 1, state => state.climbs.remove("ladder")) == rule
+  expect broken_by("sam", 1, state => state.climbs.remove("gone")) == rule
+  expect broken_by("sam", 1, state => state.climbs.put("ladder", harder)) == rule
+  expect broken_by("sam", 1, state => state.climbs.put("gone", ladder())) == rule
 }
 
 test "a climb is never given a blank name" {
   (id, blank) = (each("new", "ladder"), Climb { ..ladder(), name: " \t" })
-  expect broken_rule("sam", 1, state => state.climbs.put(id, blank))
+  expect broken_by("sam", 1, state => state.climbs.put(id, blank))
     == "a climb is never given a blank name"
 }
 
@@ -79,8 +77,8 @@ fn add_climbs(edit state: State, count: Int) {
 }
 
 test "the wall has at most 1,000 climbs, not counting removed ones" {
-  expect broken_rule("sam", 1, state => add_climbs(edit state, 999)) is none
-  expect broken_rule("sam", 1, state => add_climbs(edit state, 1_000))
+  expect broken_by("sam", 1, state => add_climbs(edit state, 999)) is none
+  expect broken_by("sam", 1, state => add_climbs(edit state, 1_000))
     == "The wall already has 1,000 climbs. Remove one first."
 }
 
@@ -90,16 +88,16 @@ fn add_progress(edit state: State, member_id: Str, owner: Str) {
 
 test "a climber can change only her own record" {
   rule = "a climber can change only her own record"
-  expect broken_rule("bo", 0, state => state.climbers.insert("bo", record_of("bo"))) is none
-  expect broken_rule("bo", 0, state => state.climbers.insert("bo", record_of("ann"))) == rule
-  expect broken_rule("head", 2, state => state.climbers.remove("ann")) == rule
-  expect broken_rule("bo", 0, state => add_progress(edit state, "bo", "bo")) is none
-  expect broken_rule("bo", 0, state => add_progress(edit state, "ann", "bo")) == rule
-  expect broken_rule("bo", 0, state => add_progress(edit state, "bo", "ann")) == rule
+  expect broken_by("bo", 0, state => state.climbers.insert("bo", record_of("bo"))) is none
+  expect broken_by("bo", 0, state => state.climbers.insert("bo", record_of("ann"))) == rule
+  expect broken_by("head", 2, state => state.climbers.remove("ann")) == rule
+  expect broken_by("bo", 0, state => add_progress(edit state, "bo", "bo")) is none
+  expect broken_by("bo", 0, state => add_progress(edit state, "ann", "bo")) == rule
+  expect broken_by("bo", 0, state => add_progress(edit state, "bo", "ann")) == rule
 }
 
 test "a removed member's record is deleted, and nobody else's is" {
-  var state = State {}, tx = saved_state.fake_tx("ann", Moment.epoch())
+  var state = State {}, tx = change_by("ann")
   for owner in ["ann", "bo"] {
     state.climbers.insert(owner, record_of(owner))
     add_progress(edit state, owner, owner)
@@ -111,7 +109,7 @@ test "a removed member's record is deleted, and nobody else's is" {
 
 test "removing a climb leaves all that was learned alone" {
   lesson = each("record", "progress", "tallies")
-  broken = broken_rule("ann", 1, state => {
+  broken = broken_by("ann", 1, state => {
     state.climbs.put("ladder", removed_ladder())
     match lesson {
       "record" => state.climbers.remove("ann")
@@ -125,8 +123,8 @@ test "removing a climb leaves all that was learned alone" {
 
 test "a climb's tallies are never erased or lowered" {
   rule = "a climb's tallies are never erased or lowered"
-  expect broken_rule("head", 2, state => state.tallies.remove("gone")) == rule
-  expect broken_rule("head", 2, state => state.tallies.put("gone", [])) == rule
+  expect broken_by("head", 2, state => state.tallies.remove("gone")) == rule
+  expect broken_by("head", 2, state => state.tallies.put("gone", [])) == rule
 
   lowered = each(
     empty_tally,
@@ -136,12 +134,12 @@ test "a climb's tallies are never erased or lowered" {
     one_stop(99),   // less variance
   )
 
-  expect broken_rule("head", 2, state => state.tallies.put("gone", [lowered])) == rule
+  expect broken_by("head", 2, state => state.tallies.put("gone", [lowered])) == rule
 }
 
 // Bo's change, which saves how far he has got on the ladder and its tallies, or leaves either out.
 fn broken_by_bo(furthest_move: Size?, counts: List<Tally>?) -> Text? {
-  broken_rule("bo", 0, state => {
+  broken_by("bo", 0, state => {
     if furthest_move is some(reached) {
       state.progress.put(("bo", "ladder"), Private("bo", Progress { furthest_move: reached }))
     }
@@ -166,66 +164,57 @@ test "the tallies gain a climber on just the moves that her saved progress newly
 
 test "a climber can't count again on a move, or take back her progress" {
   twice = one_stop().with_counts(2, 2)
-  expect broken_rule("ann", 0, state => state.tallies.put("gone", [twice])) == counted_once
-  expect broken_rule("ann", 0, state => {
+  expect broken_by("ann", 0, state => state.tallies.put("gone", [twice])) == counted_once
+  expect broken_by("ann", 0, state => {
     state.progress.put(("ann", "gone"), Private("ann", Progress {}))
   }) == counted_once
 }
 
 test "a climb that she has topped stays topped" {
-  var before = State {}, tx = saved_state.fake_tx("ann", Moment.epoch())
+  var before = State {}
   topped = Progress { furthest_move: 1, is_topped: true }
   before.progress.insert(("ann", "ladder"), Private("ann", topped))
-  var after = copy before
-  after.progress.put(("ann", "ladder"), Private("ann", Progress { ..topped, is_topped: false }))
-  saved_state.run_rules(before, after, edit tx)
-  expect tx.broken_rule.map(broken => "{broken.text()}") == counted_once
+  broken = rule_broken(before, change_by("ann"), state => {
+    state.progress.put(("ann", "ladder"), Private("ann", Progress { ..topped, is_topped: false }))
+  })
+
+  expect broken == counted_once
 }
 
 test "a climber's record is erased only with her account" {
-  var joining = saved_state.fake_tx("", Moment.epoch()), before = State {}
+  var joining = change_by(""), before = State {}
   id = members.add_account(edit joining, "ann", members.no_password(), database).id
   before.climbers.insert(id, record_of(id))
   add_progress(edit before, id, id)
 
-  var after = copy before, tx = saved_state.fake_tx(id, Moment.epoch())
-  is_member = each(true, false)
+  var tx = change_by(id)
+  (is_member, erases_record) = (each(true, false), each(true, false))
   if is_member { tx.members = joining.members }
-  if each(true, false) { after.climbers.remove(id) } else { after.progress.remove((id, "ladder")) }
-  saved_state.run_rules(before, after, edit tx)
-  expect tx.broken_rule.map(broken => "{broken.text()}")
+  broken = rule_broken(before, tx, state => {
+    if erases_record { state.climbers.remove(id) } else { state.progress.remove((id, "ladder")) }
+  })
+
+  expect broken
     == if is_member { some("a climber's record is erased only with her account") } else { none }
 }
 
-// Returns the rule that Ann breaks by saving this record.
-fn broken_by_saving(climber: Climber) -> Text? {
-  broken_rule("ann", 0, state => state.climbers.put("ann", Private("ann", climber)))
-}
-
 test "only an attempt changes her abilities or her session" {
+  (ann, now) = (Climber { skills: Skills(400) }, Moment.epoch())
   limits = Limits { per_session: 1, per_climb: 1 }
-  expect broken_by_saving(Climber { skills: Skills(400), limits }) is none
-  expect broken_by_saving(Climber { skills: Skills(900) })
+  expect rule_broken_by_saving(Climber { ..ann, limits }, ann, now) is none
+  expect rule_broken_by_saving(Climber { skills: Skills(900) }, ann, now)
     == "only an attempt changes her abilities or her session"
 }
 
 test "an attempt ends her project if she topped it, and otherwise leaves it alone" {
   projects: List<Text?> = [none, "ladder", "gone"]
-  (named, saved, outcome) = (each(projects), each(projects), each(attempts.Outcome.all))
-  var ann = Climber { skills: Skills(400), project: named }
-  var before = State {}, tx = saved_state.fake_tx("ann", Moment.epoch())
-  before.climbers.insert("ann", Private("ann", ann))
-
-  attempt = Attempt.of("ladder", ladder().moves, 1, outcome) else panic("no such move")
-  _ = attempts.record(edit ann, attempt, Moment.epoch())
-  var after = copy before
-  after.climbers.put("ann", Private("ann", Climber { ..ann, project: saved }))
-  saved_state.run_rules(before, after, edit tx)
+  (named, saved, outcome) = (each(projects), each(projects), each(Outcome.all))
+  (ann, now) = (Climber { skills: Skills(400), project: named }, Moment.epoch())
+  next = Climber { ..after_easy_crimp(ann, "ladder", outcome, now), project: saved }
 
   rule = "an attempt ends her project if she topped it, and otherwise leaves it alone"
   right: Text? = if named == "ladder" and outcome is :topped { none } else { named }
-  expect tx.broken_rule.map(broken => "{broken.text()}")
-    == if saved == right { none } else { some(rule) }
+  expect rule_broken_by_saving(next, ann, now) == if saved == right { none } else { some(rule) }
 }
 
 // Her crimps have this long left of their easing.
@@ -244,16 +233,9 @@ test "an attempt never ends easing in less than 12 hours" {
 
   var ann = Climber { skills: Skills(400) }
   ann.soreness[:crimp] = easing_for(had)
-  var before = State {}, tx = saved_state.fake_tx("ann", Moment.epoch())
-  before.climbers.insert("ann", Private("ann", ann))
-
-  attempt = Attempt.of("ladder", ladder().moves, 1, :topped) else panic("no such move")
-  _ = attempts.record(edit ann, attempt, Moment.epoch())
-  ann.soreness[:crimp] = easing_for(left)
-  var after = copy before
-  after.climbers.put("ann", Private("ann", ann))
-  saved_state.run_rules(before, after, edit tx)
-  expect tx.broken_rule.map(broken => "{broken.text()}")
+  var next = after_easy_crimp(ann, "ladder", :topped, Moment.epoch())
+  next.soreness[:crimp] = easing_for(left)
+  expect rule_broken_by_saving(next, ann, Moment.epoch())
     == if is_allowed { none } else { some("an attempt never ends easing in less than 12 hours") }
 }
 
@@ -264,15 +246,14 @@ fn broken_by_changing_flag(ann: Climber) -> Text? {
   (was, now) = each((two_stops, flagged), (flagged, one_stop(500, flagged).with_counts(4, 3)))
   expect was.is_harder_than_rated() != now.is_harder_than_rated()
 
-  var before = State {}, tx = saved_state.fake_tx("ann", Moment.epoch())
+  var before = State {}
   before.climbers.insert("ann", Private("ann", ann))
   before.climbs.insert("ladder", ladder())
   before.tallies.insert("ladder", [was])
-  var after = copy before
-  after.tallies.put("ladder", [now])
-  after.progress.put(("ann", "ladder"), Private("ann", Progress { furthest_move: 1 }))
-  saved_state.run_rules(before, after, edit tx)
-  tx.broken_rule.map(broken => "{broken.text()}")
+  rule_broken(before, change_by("ann"), state => {
+    state.tallies.put("ladder", [now])
+    state.progress.put(("ann", "ladder"), Private("ann", Progress { furthest_move: 1 }))
+  })
 }
 
 test "only a climber who is past her first session can raise or clear a flag" {
@@ -297,7 +278,7 @@ test "she can't raise or clear a move's flag while its style is sore" {
 }
 
 test "a head setter can be removed or demoted only while the gym has another" {
-  var joining = saved_state.fake_tx("", Moment.epoch()), ids = List<Text>()
+  var joining = change_by(""), ids = List<Text>()
   other_role = each(0, 1, 2)
   for (name, role) in [("head", 2), ("other", other_role)] {
     id = members.add_account(edit joining, name, members.no_password(), database).id
@@ -305,7 +286,7 @@ test "a head setter can be removed or demoted only while the gym has another" {
     ids.push(id)
   }
 
-  var tx = saved_state.fake_tx(ids[0], Moment.epoch(), 2)
+  var tx = change_by(ids[0], role: 2)
   tx.members = joining.members
   if each(true, false) {
     members.remove_account(edit tx, ids[0], members.allowed_by_app(), database)
@@ -313,7 +294,6 @@ test "a head setter can be removed or demoted only while the gym has another" {
     members.set_role(edit tx, ids[0], 1, members.allowed_by_app(), database)
   }
 
-  saved_state.run_rules(State {}, State {}, edit tx)
-  expect tx.broken_rule.map(broken => "{broken.text()}")
+  expect rule_broken(State {}, tx, _ => {})
     == if other_role == 2 { none } else { some("the gym keeps a head setter") }
 }

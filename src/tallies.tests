@@ -1,4 +1,4 @@
-import ./climbs { Move }
+import ./fixtures { attempt_on, slab }
 
 // An attempt at a climb of three moves, each of which she had nine chances in ten of holding.
 fn count(
@@ -8,8 +8,8 @@ fn count(
   outcome: attempts.Outcome,
   is_first_session: Bool = false,
 ) {
-  moves = List.filled(3, Move { style: :slab, difficulty: 100 })
-  attempt = Attempt.of("arete", moves, reached, outcome) else panic("no such move")
+  moves = List.filled(3, slab(100))
+  attempt = attempt_on("arete", moves, reached, outcome)
   count_attempt(
     edit tallies,
     edit progress,
@@ -44,7 +44,7 @@ test "a move that she reaches in her first session is counted, and nothing is ex
 
 test "only the moves in a sore style go unjudged, whether she holds them or not" {
   moves = [Style.crimp, :slab, :pinch].map(style => Move { style, difficulty: 100 })
-  attempt = Attempt.of("arete", moves, 3, :fell) else panic("no such move")
+  attempt = attempt_on("arete", moves, 3, :fell)
   var tallies = List.filled(3, Tally {}), progress = Progress {}
   count_attempt(edit tallies, edit progress, attempt, [900; 3], false, [:pinch, :crimp])
   expect tallies == [
