@@ -3,6 +3,7 @@ import json { Json }
 import ./climbers { Climber }
 import ./climbs { Move, Moves, Style }
 import ./falls { Circumstances, Fall }
+import ./record_changes { RecordChange }
 import ./sessions { Session }
 import ./skills { Chance, Skills, hold_chance }
 
@@ -190,7 +191,7 @@ pub fn record(edit climber: Climber, attempt: Attempt, now: Moment) -> List<Chan
   claim every style: Style { climber.has_counted(old climber, style, attempt.held, now) }
 
   // Whatever she held, a style that would have been easing in the next 12 hours still is.
-  claim climber.easing_can_follow(old climber, now)
+  claim RecordChange(old climber, climber, now).keeps_easing()
   claim every style: Style {
     every later: Moment {
       if later - now < 12h and (old climber).has_easing(style, later) {

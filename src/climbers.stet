@@ -105,56 +105,5 @@ pub fn Climber.session_at(self, now: Moment) -> Session {
   @last_session.after_break(now - last_attempt_at)
 }
 
-// Whether this record may be saved over `earlier` at the time `now`. The promises about her
-// warm-up, limits and abilities rest on what's saved, so nothing but an attempt may change that.
-pub fn Climber.can_follow(self, earlier: Climber?, now: Moment) -> Bool {
-  was = earlier else return @last_attempt_at is none
-  if (@skills, @last_attempt_at, @last_session)
-      == (was.skills, was.last_attempt_at, was.last_session) {
-    return true
-  }
-
-  (before, after) = (was.session_at(now), @last_session)
-  @last_attempt_at == now
-    and after.attempts - before.attempts == 1
-    and after.is_first == before.is_first
-    and after.attempts <= max_attempts
-    and after.attempts_by_climb.size - before.attempts_by_climb.size <= 1
-    and after.moves_fallen_on.size - before.moves_fallen_on.size <= 1
-    and before.attempts_by_climb.all((id, count) => after.attempts_on(id) >= count)
-    and Style.all.all(style => {
-      loss = was.skills.of(style).ability - @skills.of(style).ability
-      if loss <= 0 { return loss >= -120 }
-      after.last_fall is some(fall)
-        and fall.move.style == style
-        and not was.is_sore(style, now)
-        and (fall.cause is :technique or (fall.cause is :slip and loss <= 30))
-    })
-}
-
-// Whether her project may be what it is, in a record that follows `earlier`. An attempt ends it if
-// she topped it, and otherwise leaves it alone. So a change that names or drops one is no attempt.
-pub fn Climber.project_can_follow(self, earlier: Climber?, now: Moment) -> Bool {
-  was = earlier else return true
-  if (@last_attempt_at, @last_session) == (was.last_attempt_at, was.last_session) { return true }
-
-  is_topped = was.project is some(id)
-    and @last_session.attempts_on(id) > was.session_at(now).attempts_on(id)
-    and @last_session.last_fall is none
-  if is_topped { @project is none } else { @project == was.project }
-}
-
-// Whether her easing styles may be as they are, in a record that follows `earlier`. An attempt
-// leaves each with 12 hours to go, or with all that it had if that's less.
-pub fn Climber.easing_can_follow(self, earlier: Climber?, now: Moment) -> Bool {
-  was = earlier else return true
-  if (@last_attempt_at, @last_session) == (was.last_attempt_at, was.last_session) { return true }
-
-  was.soreness.all((style, marked) => {
-    some(:easing(had)) = marked.stage(now) else return true
-    @stage_of(style, now) is some(:easing(left)) and left >= min(had, 12h)
-  })
-}
-
 // How far she has ever got on one climb, and her pass on it, which may have run out.
 pub data Progress { furthest_move: Size = 0, is_topped: Bool = false, pass: Pass? = none }

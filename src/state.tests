@@ -1,12 +1,8 @@
 // These tests break each rule in `State.rules` on purpose. The routes never do, so nothing else
-// would notice if a rule were weakened or removed.
+// would notice if a rule were weakened or removed. Those on her record are in record_changes.tests.
 import server/members
-import ./attempts { Outcome }
-import ./climbers { Limits }
 import ./climbs { Style }
-import ./fixtures {
-  after_easy_crimp, attempt_on, change_by, crimp, rule_broken, rule_broken_by_saving,
-}
+import ./fixtures { attempt_on, change_by, crimp, rule_broken }
 import ./sessions { Session }
 import ./skills { Chance, Skills }
 import ./soreness { Soreness }
@@ -196,47 +192,6 @@ test "a climber's record is erased only with her account" {
 
   expect broken
     == if is_member { some("a climber's record is erased only with her account") } else { none }
-}
-
-test "only an attempt changes her abilities or her session" {
-  (ann, now) = (Climber { skills: Skills(400) }, Moment.epoch())
-  limits = Limits { per_session: 1, per_climb: 1 }
-  expect rule_broken_by_saving(Climber { ..ann, limits }, ann, now) is none
-  expect rule_broken_by_saving(Climber { skills: Skills(900) }, ann, now)
-    == "only an attempt changes her abilities or her session"
-}
-
-test "an attempt ends her project if she topped it, and otherwise leaves it alone" {
-  projects: List<Text?> = [none, "ladder", "gone"]
-  (named, saved, outcome) = (each(projects), each(projects), each(Outcome.all))
-  (ann, now) = (Climber { skills: Skills(400), project: named }, Moment.epoch())
-  next = Climber { ..after_easy_crimp(ann, "ladder", outcome, now), project: saved }
-
-  rule = "an attempt ends her project if she topped it, and otherwise leaves it alone"
-  right: Text? = if named == "ladder" and outcome is :topped { none } else { named }
-  expect rule_broken_by_saving(next, ann, now) == if saved == right { none } else { some(rule) }
-}
-
-// Her crimps have this long left of their easing.
-fn easing_for(left: Duration) -> Soreness {
-  Soreness { marked_at: Moment.epoch() + left - 15 * 24h, days: 1 }
-}
-
-test "an attempt never ends easing in less than 12 hours" {
-  (had, left, is_allowed) = each(
-    (24h, 12h, true),
-    (24h, 12h - 1us, false),
-    (24h, 0s, false),
-    (1h, 1h, true),
-    (1h, 1h - 1us, false),
-  )
-
-  var ann = Climber { skills: Skills(400) }
-  ann.soreness[:crimp] = easing_for(had)
-  var next = after_easy_crimp(ann, "ladder", :topped, Moment.epoch())
-  next.soreness[:crimp] = easing_for(left)
-  expect rule_broken_by_saving(next, ann, Moment.epoch())
-    == if is_allowed { none } else { some("an attempt never ends easing in less than 12 hours") }
 }
 
 // Returns the rule that Ann breaks by raising the ladder's flag, and in another run by clearing it.
