@@ -1,6 +1,6 @@
 import server/scenarios { TestClient, day, wait }
 import ./climbs { Level }
-import ./gym { fall, log_in, new_climber, set_climb, top, with_server }
+import ./gym { fall, log_in, new_climber, returning_climbers, set_climb, tally, top, with_server }
 
 with scenarios
 
@@ -12,29 +12,17 @@ fn advice(climber: TestClient) -> Text {
   "{summary} {next.text_at("climb.name")} {next.int_at("top_percent")}"
 }
 
-// Returns climbers of level 500 who topped this climb yesterday.
-fn regulars(count: Int, climb_id: Str, moves: Int) -> List<TestClient> {
-  members = List.filled_by(count, number => new_climber("regular{number}", 500))
-  for member in members { expect top(member, climb_id, moves).status() == 201 }
-  wait(day)
-  members
-}
-
-fn is_first_move_flagged(head: TestClient, climb_id: Str) -> Bool {
-  head.get("/reports/{climb_id}").json_at("moves.0.harder_than_rated") == "true"
-}
-
 test "a flagged move waits for her warm-up and the end of easing, even on her project" {
   with_server(() => {
     (ann, bo, head) = (new_climber("ann", 500), new_climber("bo", 500), log_in("head"))
     ladder = set_climb(head, "Ladder", :slab, [100; 12])
     sandbag = set_climb(head, "Sandbag", :crimp, [300; 4])
     expect gym.mark_sore(bo, "crimp", 1).status() == 200
-    others = regulars(3, ladder, 12)
+    others = returning_climbers(head, 3, 500, topped: ladder)
     expect advice(ann) == "climb warm_up Sandbag 96"
 
     for other in others { _ = fall(other, sandbag, 1) }
-    expect is_first_move_flagged(head, sandbag)
+    expect tally(head, sandbag) == (3, 3, true)
     expect advice(ann) == "climb warm_up Ladder 97"
     expect gym.name_project(ann, sandbag).status() == 200
     expect advice(ann) == "climb warm_up Ladder 97"
@@ -53,8 +41,8 @@ test "a flagged move of 100 is still a warm-up" {
     head = log_in("head")
     ladder = set_climb(head, "Ladder", :slab, [100; 12])
     rail = set_climb(head, "Rail", :crimp, [300])
-    for other in regulars(3, rail, 1) { _ = fall(other, ladder, 1) }
-    expect is_first_move_flagged(head, ladder)
+    for other in returning_climbers(head, 3, 500, topped: rail) { _ = fall(other, ladder, 1) }
+    expect tally(head, ladder) == (3, 3, true)
     expect advice(new_climber("ann", 500)) == "climb warm_up Ladder 97"
   })
 }
@@ -64,14 +52,14 @@ test "the fall that flags a move gets her no cold retry, and it's a warm-up agai
     (ann, head) = (new_climber("ann", 500), log_in("head"))
     ladder = set_climb(head, "Ladder", :slab, [100; 12])
     sandbag = set_climb(head, "Sandbag", :crimp, [300; 4])
-    others = regulars(20, ladder, 12)
+    others = returning_climbers(head, 20, 500, topped: ladder)
     offers = others[..3].map(other => fall(other, sandbag, 1).text_at("next.climb.name"))
     expect offers == ["Sandbag", "Sandbag", "Ladder"]
 
     for other in others[3..19] { _ = top(other, sandbag, 4) }
-    expect is_first_move_flagged(head, sandbag) and advice(ann) == "climb warm_up Ladder 97"
+    expect tally(head, sandbag) == (19, 3, true) and advice(ann) == "climb warm_up Ladder 97"
     _ = top(others[19], sandbag, 4)
-    expect not is_first_move_flagged(head, sandbag) and advice(ann) == "climb warm_up Sandbag 96"
+    expect tally(head, sandbag) == (20, 3, false) and advice(ann) == "climb warm_up Sandbag 96"
   })
 }
 

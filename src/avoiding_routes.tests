@@ -1,33 +1,10 @@
 import tasks
 import server/scenarios { Reply, TestClient, anonymous, day, kill, start, stored_rows, wait }
-import ./gym { fall, log_in, new_climber, pass_on, set_climb, sign_up, top, with_server }
+import ./gym {
+  Wall, fall, log_in, new_climber, pass_on, set_climb, sign_up, top, with_server, with_wall,
+}
 
 with scenarios
-
-// The head setter, and the ids of her four climbs.
-data Wall { head: TestClient, ladder: Text, edge: Text, bulge: Text, rail: Text }
-
-fn with_wall(scene: fn(Wall)) {
-  with_server(() => {
-    head = log_in("head")
-    ladder = set_climb(head, "Ladder", :slab, [100; 12])
-    edge = set_climb(head, "Edge", :crimp, [500])
-    bulge = set_climb(head, "Bulge", :sloper, [470])
-    rail = set_climb(head, "Rail", :crimp, [300])
-    scene(Wall { head, ladder, edge, bulge, rail })
-  })
-}
-
-fn Wall.warm_up(self, climber: TestClient) {
-  expect top(climber, @ladder, 12).status() == 201
-  wait(5m)
-}
-
-fn Wall.warm_climber(self, name: Str) -> TestClient {
-  climber = new_climber(name, 500)
-  @warm_up(climber)
-  climber
-}
 
 // The climb that she's offered, or why she's told to rest.
 fn offered(climber: TestClient) -> Text {

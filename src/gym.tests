@@ -24,13 +24,45 @@ pub fn new_climber(name: Str, level: Level) -> TestClient {
   climber
 }
 
-// Returns climbers whose only attempt was yesterday, and left their abilities as they were.
-pub fn returning_climbers(head: TestClient, count: Int, level: Level) -> List<TestClient> {
-  step = set_climb(head, "Step", :slab, [0])
+// Returns climbers whose only attempt was yesterday. They topped the climb `topped`, or else a new
+// one that's too easy to change their abilities.
+pub fn returning_climbers(
+  head: TestClient,
+  count: Int,
+  level: Level,
+  topped: Text? = none,
+) -> List<TestClient> {
+  id = topped else set_climb(head, "Step", :slab, [0])
+  moves = head.get("/climbs/{id}").int_at("moves.size")
   climbers = List.filled_by(count, number => new_climber("regular{number}", level))
-  for climber in climbers { expect top(climber, step, 1).status() == 201 }
+  for climber in climbers { expect top(climber, id, moves).status() == 201 }
   wait(day)
   climbers
+}
+
+// The head setter, and the ids of her four climbs.
+pub data Wall { head: TestClient, ladder: Text, edge: Text, bulge: Text, rail: Text }
+
+pub fn with_wall(scene: fn(Wall)) {
+  with_server(() => {
+    head = log_in("head")
+    ladder = set_climb(head, "Ladder", :slab, [100; 12])
+    edge = set_climb(head, "Edge", :crimp, [500])
+    bulge = set_climb(head, "Bulge", :overhang, [470])
+    rail = set_climb(head, "Rail", :crimp, [300])
+    scene(Wall { head, ladder, edge, bulge, rail })
+  })
+}
+
+pub fn Wall.warm_up(self, climber: TestClient) {
+  expect top(climber, @ladder, 12).status() == 201
+  wait(5m)
+}
+
+pub fn Wall.warm_climber(self, name: Str) -> TestClient {
+  climber = new_climber(name, 500)
+  @warm_up(climber)
+  climber
 }
 
 // The body for a climb whose moves all have one style.
@@ -67,4 +99,14 @@ pub fn mark_sore(climber: TestClient, style: Str, days: Int) -> Reply {
 
 pub fn name_project(climber: TestClient, climb_id: Str) -> Reply {
   climber.put("/me/project/{climb_id}", "")
+}
+
+// A move's `climbers`, `stopped` and `harder_than_rated`.
+pub fn tally(head: TestClient, climb_id: Str, at: Int = 0) -> (Int, Int, Bool) {
+  report = head.get("/reports/{climb_id}")
+  (
+    report.int_at("moves.{at}.climbers"),
+    report.int_at("moves.{at}.stopped"),
+    report.json_at("moves.{at}.harder_than_rated") == "true",
+  )
 }

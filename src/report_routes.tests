@@ -1,6 +1,6 @@
 import tasks
 import server/scenarios { TestClient, day, kill, start, wait }
-import ./gym { fall, log_in, new_climber, returning_climbers, set_climb, top, with_server }
+import ./gym { fall, log_in, new_climber, returning_climbers, set_climb, tally, top, with_server }
 
 with scenarios
 
@@ -38,10 +38,7 @@ test "the flagged climbs are listed in pages, which skip the others" {
     head = log_in("head")
     ladder = set_climb(head, "Ladder", :slab, [100; 12])
     ids = ["One", "Two", "Three"].map(name => set_climb(head, name, :crimp, [300]))
-    climbers = ["ann", "bea", "cat"].map(name => new_climber(name, 600))
-    for climber in climbers { _ = top(climber, ladder, 12) }
-    wait(day)
-    for climber in climbers {
+    for climber in returning_climbers(head, 3, 600, topped: ladder) {
       for id in [ids[0], ids[2]] { _ = fall(climber, id, 1) }
     }
 
@@ -107,16 +104,6 @@ test "reports that arrive together, as the climb is removed, are each counted on
     expect report.int_at("moves.1.climbers") == 1
     expect climbers.all(climber => climber.get("/me/session").int_at("attempts") == 2)
   })
-}
-
-// A move's `climbers`, `stopped` and `harder_than_rated`.
-fn tally(head: TestClient, climb_id: Str, at: Int = 0) -> (Int, Int, Bool) {
-  report = head.get("/reports/{climb_id}")
-  (
-    report.int_at("moves.{at}.climbers"),
-    report.int_at("moves.{at}.stopped"),
-    report.json_at("moves.{at}.harder_than_rated") == "true",
-  )
 }
 
 // Eighty climbers of level 500 try three moves of 500, each of which stops half who reach it.
