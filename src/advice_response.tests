@@ -1,16 +1,11 @@
 import server/scenarios { TestClient, day, wait }
 import ./climbs { Level }
-import ./gym { fall, log_in, new_climber, returning_climbers, set_climb, tally, top, with_server }
+import ./gym {
+  advice, fall, log_in, new_climber, returning_climbers, set_climb, tally, top, top_percent,
+  with_server,
+}
 
 with scenarios
-
-// The action and the reason, and then any climb's name and her `top_percent`.
-fn advice(climber: TestClient) -> Text {
-  next = climber.get("/me/next")
-  summary = "{next.text_at("action")} {next.text_at("reason")}"
-  if next.text_at("action") == "rest" { return summary }
-  "{summary} {next.text_at("climb.name")} {next.int_at("top_percent")}"
-}
 
 test "a flagged move waits for her warm-up and the end of easing, even on her project" {
   with_server(() => {
@@ -19,20 +14,20 @@ test "a flagged move waits for her warm-up and the end of easing, even on her pr
     sandbag = set_climb(head, "Sandbag", :crimp, [300; 4])
     expect gym.mark_sore(bo, "crimp", 1).status() == 200
     others = returning_climbers(head, 3, 500, topped: ladder)
-    expect advice(ann) == "climb warm_up Sandbag 96"
+    expect advice(ann) == "climb warm_up Sandbag" and top_percent(ann) == 96
 
     for other in others { _ = fall(other, sandbag, 1) }
     expect tally(head, sandbag) == (3, 3, true)
-    expect advice(ann) == "climb warm_up Ladder 97"
+    expect advice(ann) == "climb warm_up Ladder" and top_percent(ann) == 97
     expect gym.name_project(ann, sandbag).status() == 200
-    expect advice(ann) == "climb warm_up Ladder 97"
+    expect advice(ann) == "climb warm_up Ladder" and top_percent(ann) == 97
 
     for climber in [ann, bo] { _ = top(climber, ladder, 12) }
     wait(5m)
-    expect advice(ann) == "climb project Sandbag 96"
-    expect advice(bo) == "climb challenge Ladder 97"
+    expect advice(ann) == "climb project Sandbag" and top_percent(ann) == 96
+    expect advice(bo) == "climb challenge Ladder" and top_percent(bo) == 97
     expect gym.name_project(bo, sandbag).status() == 200
-    expect advice(bo) == "climb challenge Ladder 97"
+    expect advice(bo) == "climb challenge Ladder" and top_percent(bo) == 97
   })
 }
 
@@ -43,7 +38,8 @@ test "a flagged move of 100 is still a warm-up" {
     rail = set_climb(head, "Rail", :crimp, [300])
     for other in returning_climbers(head, 3, 500, topped: rail) { _ = fall(other, ladder, 1) }
     expect tally(head, ladder) == (3, 3, true)
-    expect advice(new_climber("ann", 500)) == "climb warm_up Ladder 97"
+    ann = new_climber("ann", 500)
+    expect advice(ann) == "climb warm_up Ladder" and top_percent(ann) == 97
   })
 }
 
@@ -57,9 +53,11 @@ test "the fall that flags a move gets her no cold retry, and it's a warm-up agai
     expect offers == ["Sandbag", "Sandbag", "Ladder"]
 
     for other in others[3..19] { _ = top(other, sandbag, 4) }
-    expect tally(head, sandbag) == (19, 3, true) and advice(ann) == "climb warm_up Ladder 97"
+    expect tally(head, sandbag) == (19, 3, true)
+    expect advice(ann) == "climb warm_up Ladder" and top_percent(ann) == 97
     _ = top(others[19], sandbag, 4)
-    expect tally(head, sandbag) == (20, 3, false) and advice(ann) == "climb warm_up Sandbag 96"
+    expect tally(head, sandbag) == (20, 3, false)
+    expect advice(ann) == "climb warm_up Sandbag" and top_percent(ann) == 96
   })
 }
 
@@ -81,32 +79,28 @@ fn after_slip_off_long(moves: Size, reached: Int, scene: fn(TestClient, [Text]))
 
 test "after a slip, a climb that she has almost no chance on comes last" {
   after_slip_off_long(20, reached: 12, (ann, others) => {
-    expect advice(ann) == "climb challenge Bulge 66"
+    expect advice(ann) == "climb challenge Bulge" and top_percent(ann) == 66
     for id in others { _ = gym.pass_on(ann, id, "busy") }
-    expect advice(ann) == "retry only_option Long 3"
+    expect advice(ann) == "retry only_option Long" and top_percent(ann) == 3
   })
 }
 
 test "a second chance needs a top_percent of 10" {
-  after_slip_off_long(
-    13,
-    reached: 8,
-    (ann, _) => expect advice(ann) == "retry second_chance Long 10",
-  )
-}
-
-test "one more move takes her second chance away" {
-  after_slip_off_long(14, reached: 8, (ann, _) => {
-    expect advice(ann).starts_with("climb challenge Bulge ")
+  after_slip_off_long(13, reached: 8, (ann, _) => {
+    expect advice(ann) == "retry second_chance Long" and top_percent(ann) == 10
   })
 }
 
+test "one more move takes her second chance away" {
+  after_slip_off_long(14, reached: 8, (ann, _) => expect advice(ann) == "climb challenge Bulge")
+}
+
 test "practice needs a move that's less than 150 below her, and a top_percent of 25" {
-  (difficulty, expected) = each(
-    (Level(341), "climb challenge Drill 97"),
-    (Level(342), "climb practice Drill 97"),
-    (Level(533), "climb practice Drill 25"),
-    (Level(534), "climb challenge Drill 24"),
+  (difficulty, reason, percent) = each(
+    (Level(341), "challenge", 97),
+    (Level(342), "practice", 97),
+    (Level(533), "practice", 25),
+    (Level(534), "challenge", 24),
   )
 
   with_server(() => {
@@ -120,6 +114,6 @@ test "practice needs a move that's less than 150 below her, and a top_percent of
 
     wait(5m)
     _ = set_climb(head, "Drill", :crimp, [difficulty])
-    expect advice(ann) == expected
+    expect advice(ann) == "climb {reason} Drill" and top_percent(ann) == percent
   })
 }

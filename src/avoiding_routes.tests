@@ -1,16 +1,10 @@
 import tasks
 import server/scenarios { Reply, TestClient, anonymous, day, kill, start, stored_rows, wait }
 import ./gym {
-  Wall, fall, log_in, new_climber, pass_on, set_climb, sign_up, top, with_server, with_wall,
+  Wall, advice, fall, log_in, new_climber, pass_on, set_climb, sign_up, top, with_server, with_wall,
 }
 
 with scenarios
-
-// The climb that she's offered, or why she's told to rest.
-fn offered(climber: TestClient) -> Text {
-  advice = climber.get("/me/next")
-  advice.text_at(if advice.text_at("action") == "rest" { "reason" } else { "climb.name" })
-}
 
 fn avoiding(climber: TestClient) -> Reply { climber.get("/me/avoiding") }
 
@@ -61,8 +55,8 @@ test "her passes are her own, outlast a restart, and are listed while the climb 
 
     kill()
     start([])
-    expect avoiding(ann).int_at("passes.size") == 2 and offered(ann) == "Rail"
-    expect avoiding(bo).body == nothing_avoided and offered(bo) == "Edge"
+    expect avoiding(ann).int_at("passes.size") == 2 and advice(ann) == "climb challenge Rail"
+    expect avoiding(bo).body == nothing_avoided and advice(bo) == "climb challenge Edge"
 
     wait(12h)
     expect avoiding(ann).json_at("passes") == "[{listed.json_at("passes.1")}]"
@@ -92,16 +86,15 @@ test "a repeated pass isn't made again, and gets the lists as they are now" {
 test "she's offered another climb while one is busy" {
   with_wall(wall => {
     ann = wall.warm_climber("ann")
-    expect offered(ann) == "Edge"
+    expect advice(ann) == "climb challenge Edge"
     expect pass_on(ann, wall.edge, "busy").int_at("passes.0.seconds_left") == 600
-    advice = ann.get("/me/next")
-    expect advice.text_at("climb.name") == "Bulge" and advice.text_at("reason") == "challenge"
-    expect advice.int_at("top_percent") == 67
+    expect advice(ann) == "climb challenge Bulge" and gym.top_percent(ann) == 67
 
     wait(9m + 59s)
-    expect offered(ann) == "Bulge" and avoiding(ann).int_at("passes.0.seconds_left") == 1
+    expect advice(ann) == "climb challenge Bulge"
+    expect avoiding(ann).int_at("passes.0.seconds_left") == 1
     wait(1s)
-    expect offered(ann) == "Edge" and avoiding(ann).body == nothing_avoided
+    expect advice(ann) == "climb challenge Edge" and avoiding(ann).body == nothing_avoided
     expect ann.get("/me/session").int_at("attempts") == 1
   })
 }
@@ -117,12 +110,12 @@ test "if she passes on every climb, she's told so, and her passes don't keep her
 
     wait(24m)
     _ = ann.delete("/me/passes/{wall.edge}")
-    expect offered(ann) == "Edge"
+    expect advice(ann) == "climb challenge Edge"
     wait(1m)
     expect ann.get("/me/session").int_at("warm_up_moves_left") == 12
-    expect offered(ann) == "all_avoided"
+    expect advice(ann) == "rest all_avoided"
     for id in [wall.ladder, wall.rail] { _ = wall.head.delete("/climbs/{id}") }
-    expect offered(ann) == "nothing_to_warm_up_on"
+    expect advice(ann) == "rest nothing_to_warm_up_on"
   })
 }
 
@@ -245,15 +238,15 @@ test "she's offered no crimp while that's sore, and only an easy one while it's 
   with_wall(wall => {
     ann = wall.warm_climber("ann")
     _ = gym.mark_sore(ann, "crimp", 1)
-    expect offered(ann) == "Bulge"
+    expect advice(ann) == "climb challenge Bulge"
     for id in [wall.bulge, wall.ladder] { _ = pass_on(ann, id, "never") }
-    expect offered(ann) == "all_avoided"
+    expect advice(ann) == "rest all_avoided"
 
     wait(day)
     wall.warm_up(ann)
-    expect offered(ann) == "Rail"
+    expect advice(ann) == "climb challenge Rail"
     _ = ann.delete("/me/sore/crimp")
-    expect offered(ann) == "Edge"
+    expect advice(ann) == "climb challenge Edge"
   })
 }
 
@@ -262,9 +255,9 @@ test "her falls on sore crimps cost nothing, but count as falls once that's over
     ann = wall.warm_climber("ann")
     expect gym.mark_sore(ann, "crimp", 7).json_at("styles")
       == `[{"style":"crimp","state":"sore","seconds_left":604800}]`
-    expect offered(ann) == "Bulge"
+    expect advice(ann) == "climb challenge Bulge"
     _ = pass_on(ann, wall.bulge, "not_today")
-    expect offered(ann) == "Ladder"
+    expect advice(ann) == "climb challenge Ladder"
 
     for _ in 0..2 {
       expect fall(ann, wall.edge, 1).text_at("fall.cause") == "soreness"
@@ -273,7 +266,7 @@ test "her falls on sore crimps cost nothing, but count as falls once that's over
     }
 
     expect ann.delete("/me/sore/crimp").json_at("styles") == "[]"
-    expect offered(ann) == "Edge" and ann.get("/me/next").text_at("reason") == "second_chance"
+    expect advice(ann) == "retry second_chance Edge"
     expect fall(ann, wall.edge, 1).text_at("fall.cause") == "technique"
     expect ann.get("/me/profile").int_at("abilities.crimp") == 441
   })
@@ -289,9 +282,9 @@ test "easing ends 12 hours after she has held 12 moves in that style, over any n
       == `[{"style":"crimp","state":"easing","seconds_left":1209600,"moves_left":12}]`
 
     wall.warm_up(ann)
-    expect offered(ann) == "Bulge"
+    expect advice(ann) == "climb challenge Bulge"
     _ = pass_on(ann, wall.bulge, "never")
-    expect offered(ann) == "Rail"
+    expect advice(ann) == "climb challenge Rail"
     for _ in 0..11 {
       _ = top(ann, wall.rail, 1)
       wait(1m)
@@ -299,12 +292,13 @@ test "easing ends 12 hours after she has held 12 moves in that style, over any n
 
     wait(day)
     wall.warm_up(ann)
-    expect avoiding(ann).int_at("styles.0.moves_left") == 1 and offered(ann) == "Rail"
+    expect avoiding(ann).int_at("styles.0.moves_left") == 1
+    expect advice(ann) == "climb challenge Rail"
     expect top(ann, wall.rail, 1).text_at("next.climb.name") == "Ladder"
     wait(12h)
     expect avoiding(ann).json_at("styles") == "[]"
     wall.warm_up(ann)
-    expect offered(ann) == "Edge"
+    expect advice(ann) == "climb challenge Edge"
   })
 }
 
@@ -331,7 +325,7 @@ test "easing lasts for 12 hours after her 12 moves, whatever else she holds, eve
     _ = top(ann, rungs, 12)
     expect avoiding(ann).json_at("styles") == easing_crimps(43_200, moves_left: 0)
     wait(5m)
-    expect offered(ann) == "Rungs" and ann.get("/me/next").text_at("reason") == "challenge"
+    expect advice(ann) == "climb challenge Rungs"
 
     wait(55m)
     _ = top(ann, rungs, 12)
@@ -346,7 +340,7 @@ test "easing lasts for 12 hours after her 12 moves, whatever else she holds, eve
     expect avoiding(ann).body == nothing_avoided
     _ = top(ann, rungs, 12)
     wait(5m)
-    expect offered(ann) == "Far"
+    expect advice(ann) == "climb project Far"
   })
 }
 
@@ -364,9 +358,10 @@ test "in those last 12 hours, she can still lift the style or mark it sore again
   with_easing_climber((ann, rungs) => {
     _ = top(ann, rungs, 12)
     wait(5m)
-    expect offered(ann) == "Rungs"
+    expect advice(ann) == "climb challenge Rungs"
     if each(true, false) {
-      expect ann.delete("/me/sore/crimp").body == nothing_avoided and offered(ann) == "Far"
+      expect ann.delete("/me/sore/crimp").body == nothing_avoided
+      expect advice(ann) == "climb project Far"
     } else {
       expect gym.mark_sore(ann, "crimp", 1).text_at("styles.0.state") == "sore"
       wait(day)

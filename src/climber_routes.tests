@@ -37,7 +37,7 @@ test "she can give her limits with her level, but not just one of them" {
 
     _ = top(ann, ladder, 12)
     wait(5m)
-    expect ann.get("/me/next").text_at("reason") == "nothing_suitable"
+    expect gym.advice(ann) == "rest nothing_suitable"
     expect top(ann, ladder, 12).text_at("next.reason") == "limit_reached"
 
     refused = bo.post("/me/profile", `{"level":500,"limits":{"per_session":2}}`)

@@ -101,6 +101,16 @@ pub fn name_project(climber: TestClient, climb_id: Str) -> Reply {
   climber.put("/me/project/{climb_id}", "")
 }
 
+// What she's told to do next: the action and the reason, and then any climb's name.
+pub fn advice(climber: TestClient) -> Text {
+  next = climber.get("/me/next")
+  summary = "{next.text_at("action")} {next.text_at("reason")}"
+  if next.text_at("action") == "rest" { summary } else { "{summary} {next.text_at("climb.name")}" }
+}
+
+// Her chance on the climb that she's offered.
+pub fn top_percent(climber: TestClient) -> Int { climber.get("/me/next").int_at("top_percent") }
+
 // A move's `climbers`, `stopped` and `harder_than_rated`.
 pub fn tally(head: TestClient, climb_id: Str, at: Int = 0) -> (Int, Int, Bool) {
   report = head.get("/reports/{climb_id}")

@@ -1,6 +1,6 @@
 import tasks
 import server/scenarios { Reply, TestClient, anonymous, kill, start, stored_rows, wait }
-import ./gym { Wall, fall, new_climber, set_climb, sign_up, top }
+import ./gym { Wall, advice, fall, new_climber, set_climb, sign_up, top, top_percent }
 
 with scenarios
 
@@ -20,15 +20,6 @@ fn project(climber: TestClient) -> Text? {
   reply = climber.get("/me/project")
   if reply.body == `{}` { none } else { reply.text_at("project.name") }
 }
-
-// The action and the reason, and then any climb's name.
-fn advice(climber: TestClient) -> Text {
-  next = climber.get("/me/next")
-  summary = "{next.text_at("action")} {next.text_at("reason")}"
-  if next.text_at("action") == "rest" { summary } else { "{summary} {next.text_at("climb.name")}" }
-}
-
-fn top_percent(climber: TestClient) -> Int { climber.get("/me/next").int_at("top_percent") }
 
 test "she names a project in place of any other, and can drop it, even if she has none" {
   with_hard_climbs((_, hard) => {

@@ -49,19 +49,10 @@ test "what a climb taught outlasts it, and it takes late reports for an hour" {
 }
 
 // Takes any rest that's advised, and returns the advice that follows.
-fn next_after_rest(climber: TestClient) -> Text {
-  var advice = climber.get("/me/next")
-  if advice.text_at("reason") == "recovering" {
-    wait(Duration.from_seconds(advice.int_at("seconds")))
-    advice = climber.get("/me/next")
-  }
-
-  summary = "{advice.text_at("action")} {advice.text_at("reason")}"
-  if advice.text_at("action") == "rest" {
-    summary
-  } else {
-    "{summary} {advice.text_at("climb.name")}"
-  }
+fn advice_after_rest(climber: TestClient) -> Text {
+  next = climber.get("/me/next")
+  if next.text_at("reason") == "recovering" { wait(Duration.from_seconds(next.int_at("seconds"))) }
+  gym.advice(climber)
 }
 
 test "a session goes from a warm-up through a retry and practice to her limit" {
@@ -69,24 +60,24 @@ test "a session goes from a warm-up through a retry and practice to her limit" {
     (ann, head) = (new_climber("ann", 500), log_in("head"))
     expect ann.put("/me/limits", `{"per_session":5,"per_climb":3}`).status() == 200
     project = set_climb(head, "Project", :crimp, [450, 450, 450, 450, 450, 450, 450, 520])
-    expect next_after_rest(ann) == "rest nothing_to_warm_up_on"
+    expect advice_after_rest(ann) == "rest nothing_to_warm_up_on"
 
     ladder = set_climb(head, "Ladder", :slab, [200; 6])
     for _ in 0..2 {
-      expect next_after_rest(ann) == "climb warm_up Ladder"
+      expect advice_after_rest(ann) == "climb warm_up Ladder"
       expect top(ann, ladder, 6).text_at("next.reason") == "recovering"
     }
 
-    expect next_after_rest(ann) == "climb challenge Project"
+    expect advice_after_rest(ann) == "climb challenge Project"
     expect gym.fall(ann, project, 8).text_at("fall.cause") == "tiredness"
-    expect next_after_rest(ann) == "retry second_chance Project"
+    expect advice_after_rest(ann) == "retry second_chance Project"
     expect gym.fall(ann, project, 8).text_at("fall.cause") == "technique"
 
     drill = set_climb(head, "Drill", :crimp, [500])
-    expect next_after_rest(ann) == "climb practice Drill"
+    expect advice_after_rest(ann) == "climb practice Drill"
     expect top(ann, drill, 1).json_at("next") == `{"action":"rest","reason":"limit_reached"}`
     wait(3h)
-    expect next_after_rest(ann) == "climb warm_up Ladder"
+    expect advice_after_rest(ann) == "climb warm_up Ladder"
   })
 }
 
@@ -96,15 +87,15 @@ test "after half an hour off the wall, she needs all 12 moves again" {
     _ = set_climb(head, "Project", :crimp, [500])
     ladder = set_climb(head, "Ladder", :slab, [100; 12])
     _ = top(ann, ladder, 12)
-    expect next_after_rest(ann) == "climb challenge Project"
+    expect advice_after_rest(ann) == "climb challenge Project"
 
     wait(30m)
     expect ann.get("/me/session").int_at("warm_up_moves_left") == 12
     expect gym.fall(ann, ladder, 12).int_at("session.warm_up_moves_left") == 1
-    expect next_after_rest(ann) == "retry second_chance Ladder"
+    expect advice_after_rest(ann) == "retry second_chance Ladder"
     step = set_climb(head, "Step", :slab, [100])
     expect top(ann, step, 1).int_at("session.warm_up_moves_left") == 0
-    expect next_after_rest(ann) == "climb challenge Project"
+    expect advice_after_rest(ann) == "climb challenge Project"
   })
 }
 
@@ -114,7 +105,7 @@ test "a removed climb isn't offered again, even as a retry" {
     id = set_climb(head, "Ladder", :slab, [100])
     expect gym.fall(ann, id, 1).text_at("next.action") == "retry"
     expect head.delete("/climbs/{id}").status() == 204
-    expect next_after_rest(ann) == "rest nothing_to_warm_up_on"
+    expect advice_after_rest(ann) == "rest nothing_to_warm_up_on"
     expect gym.fall(ann, id, 1).text_at("next.action") == "rest"
   })
 }
@@ -128,7 +119,7 @@ test "she's steered toward the climbs that she hasn't topped, in later sessions 
     wait(3h)
     third = set_climb(head, "Third", :slab, [100; 12])
     _ = top(ann, third, 12)
-    expect next_after_rest(ann) == "climb challenge Second"
+    expect advice_after_rest(ann) == "climb challenge Second"
   })
 }
 
@@ -142,7 +133,7 @@ test "new limits apply at once, and give her no attempts back" {
       (`{"per_session":3,"per_climb":3}`, "climb warm_up Ladder"),
     ] {
       expect ann.put("/me/limits", limits).status() == 200
-      expect next_after_rest(ann) == advice
+      expect advice_after_rest(ann) == advice
     }
   })
 }
@@ -153,12 +144,12 @@ test "if the clock is set back, she's cold, and her attempts still count" {
     _ = set_climb(head, "Project", :crimp, [500])
     ladder = set_climb(head, "Ladder", :slab, [100; 12])
     _ = top(ann, ladder, 12)
-    expect next_after_rest(ann) == "climb challenge Project"
+    expect advice_after_rest(ann) == "climb challenge Project"
 
     move_clock(0s - 4h)
     expect ann.get("/me/session").body == `{"attempts":1,"fatigue":25,"warm_up_moves_left":12}`
     expect gym.fall(ann, ladder, 2).int_at("session.attempts") == 2
-    expect next_after_rest(ann) == "retry second_chance Ladder"
+    expect advice_after_rest(ann) == "retry second_chance Ladder"
   })
 }
 
@@ -221,7 +212,7 @@ test "a repeated report has the same fall, but not an offer that has since becom
     (ann, head) = (new_climber("ann", 500), log_in("head"))
     _ = top(ann, set_climb(head, "Ladder", :slab, [100; 12]), 12)
     project = set_climb(head, "Project", :crimp, [400])
-    expect next_after_rest(ann) == "climb challenge Project"
+    expect advice_after_rest(ann) == "climb challenge Project"
 
     wait(2m)
     keyed = ann.with_header("idempotency-key", "key-1")
@@ -301,7 +292,7 @@ test "after a slip, she's still offered climbs at her own level" {
     ladder = set_climb(head, "Ladder", :crimp, [250; 4])
     expect gym.fall(ann, ladder, 1).text_at("fall.cause") == "slip"
     for _ in 0..3 { _ = top(ann, ladder, 4) }
-    expect next_after_rest(ann) == "climb challenge Project"
+    expect advice_after_rest(ann) == "climb challenge Project"
   })
 }
 
@@ -318,7 +309,7 @@ test "a top of the wrong climb gains her only 120 points, and no hard warm-up" {
     _ = top(ann, wrong, 8)
     expect ability(ann, "crimp") == 620
     wait(24h)
-    expect next_after_rest(ann) == "climb warm_up Ladder"
+    expect advice_after_rest(ann) == "climb warm_up Ladder"
     _ = top(ann, wrong, 8)
     expect ability(ann, "crimp") == 740
 
