@@ -70,7 +70,7 @@ test "a move isn't blamed for stopping climbers who were too tired to hold it" {
 test "a climber counts once across sessions, and stays counted when she leaves" {
   with_server(() => {
     (ann, head) = (new_climber("ann", 600), log_in("head"))
-    id = set_climb(head, "Project", :crimp, [300])
+    id = set_climb(head, "Rail", :crimp, [300])
     for _ in 0..3 {
       _ = fall(ann, id, 1)
       wait(4h)

@@ -59,7 +59,7 @@ test "a session goes from a warm-up through a retry and practice to her limit" {
   with_server(() => {
     (ann, head) = (new_climber("ann", 500), log_in("head"))
     expect ann.put("/me/limits", `{"per_session":5,"per_climb":3}`).status() == 200
-    project = set_climb(head, "Project", :crimp, [450, 450, 450, 450, 450, 450, 450, 520])
+    crux = set_climb(head, "Crux", :crimp, [450, 450, 450, 450, 450, 450, 450, 520])
     expect advice_after_rest(ann) == "rest nothing_to_warm_up_on"
 
     ladder = set_climb(head, "Ladder", :slab, [200; 6])
@@ -68,10 +68,10 @@ test "a session goes from a warm-up through a retry and practice to her limit" {
       expect top(ann, ladder, 6).text_at("next.reason") == "recovering"
     }
 
-    expect advice_after_rest(ann) == "climb challenge Project"
-    expect gym.fall(ann, project, 8).text_at("fall.cause") == "tiredness"
-    expect advice_after_rest(ann) == "retry second_chance Project"
-    expect gym.fall(ann, project, 8).text_at("fall.cause") == "technique"
+    expect advice_after_rest(ann) == "climb challenge Crux"
+    expect gym.fall(ann, crux, 8).text_at("fall.cause") == "tiredness"
+    expect advice_after_rest(ann) == "retry second_chance Crux"
+    expect gym.fall(ann, crux, 8).text_at("fall.cause") == "technique"
 
     drill = set_climb(head, "Drill", :crimp, [500])
     expect advice_after_rest(ann) == "climb practice Drill"
@@ -84,10 +84,10 @@ test "a session goes from a warm-up through a retry and practice to her limit" {
 test "after half an hour off the wall, she needs all 12 moves again" {
   with_server(() => {
     (ann, head) = (new_climber("ann", 500), log_in("head"))
-    _ = set_climb(head, "Project", :crimp, [500])
+    _ = set_climb(head, "Crux", :crimp, [500])
     ladder = set_climb(head, "Ladder", :slab, [100; 12])
     _ = top(ann, ladder, 12)
-    expect advice_after_rest(ann) == "climb challenge Project"
+    expect advice_after_rest(ann) == "climb challenge Crux"
 
     wait(30m)
     expect ann.get("/me/session").int_at("warm_up_moves_left") == 12
@@ -95,7 +95,7 @@ test "after half an hour off the wall, she needs all 12 moves again" {
     expect advice_after_rest(ann) == "retry second_chance Ladder"
     step = set_climb(head, "Step", :slab, [100])
     expect top(ann, step, 1).int_at("session.warm_up_moves_left") == 0
-    expect advice_after_rest(ann) == "climb challenge Project"
+    expect advice_after_rest(ann) == "climb challenge Crux"
   })
 }
 
@@ -141,10 +141,10 @@ test "new limits apply at once, and give her no attempts back" {
 test "if the clock is set back, she's cold, and her attempts still count" {
   with_server(() => {
     (ann, head) = (new_climber("ann", 500), log_in("head"))
-    _ = set_climb(head, "Project", :crimp, [500])
+    _ = set_climb(head, "Crux", :crimp, [500])
     ladder = set_climb(head, "Ladder", :slab, [100; 12])
     _ = top(ann, ladder, 12)
-    expect advice_after_rest(ann) == "climb challenge Project"
+    expect advice_after_rest(ann) == "climb challenge Crux"
 
     move_clock(0s - 4h)
     expect ann.get("/me/session").body == `{"attempts":1,"fatigue":25,"warm_up_moves_left":12}`
@@ -211,27 +211,27 @@ test "a repeated report has the same fall, but not an offer that has since becom
   with_server(() => {
     (ann, head) = (new_climber("ann", 500), log_in("head"))
     _ = top(ann, set_climb(head, "Ladder", :slab, [100; 12]), 12)
-    project = set_climb(head, "Project", :crimp, [400])
-    expect advice_after_rest(ann) == "climb challenge Project"
+    crux = set_climb(head, "Crux", :crimp, [400])
+    expect advice_after_rest(ann) == "climb challenge Crux"
 
     wait(2m)
     keyed = ann.with_header("idempotency-key", "key-1")
-    first = gym.fall(keyed, project, 1)
-    expect first.text_at("next.climb.id") == project
+    first = gym.fall(keyed, crux, 1)
+    expect first.text_at("next.climb.id") == crux
 
     match each("removed", "cold", "at her limit") {
-      "removed" => expect head.delete("/climbs/{project}").status() == 204
+      "removed" => expect head.delete("/climbs/{crux}").status() == 204
       "cold" => wait(30m)
-      else => for _ in 0..3 { _ = top(ann, project, 1) }
+      else => for _ in 0..3 { _ = top(ann, crux, 1) }
     }
 
-    repeat = gym.fall(keyed, project, 1)
+    repeat = gym.fall(keyed, crux, 1)
     expect repeat.status() == 201 and repeat.header("x-already-done") == "1"
     expect repeat.json_at("fall") == first.json_at("fall")
-    expect not repeat.contains(project)
+    expect not repeat.contains(crux)
     expect repeat.json_at("next") == ann.get("/me/next").body
     expect repeat.json_at("session") == ann.get("/me/session").body
-    expect top(keyed, project, 1).text_at("error") == "key_reused"
+    expect top(keyed, crux, 1).text_at("error") == "key_reused"
   })
 }
 
@@ -288,11 +288,11 @@ test "a slip costs her 30 points at most, and a second fall there costs what tec
 test "after a slip, she's still offered climbs at her own level" {
   with_server(() => {
     (ann, head) = (new_climber("ann", 600), log_in("head"))
-    _ = set_climb(head, "Project", :crimp, [600])
+    _ = set_climb(head, "Crux", :crimp, [600])
     ladder = set_climb(head, "Ladder", :crimp, [250; 4])
     expect gym.fall(ann, ladder, 1).text_at("fall.cause") == "slip"
     for _ in 0..3 { _ = top(ann, ladder, 4) }
-    expect advice_after_rest(ann) == "climb challenge Project"
+    expect advice_after_rest(ann) == "climb challenge Crux"
   })
 }
 
