@@ -1,12 +1,16 @@
 // The coach's advice from the stored data, as a client is sent it. Only this module can make an
 // `OfferResponse`, so every route that offers a climb has to call `current`.
+// src/advice_spec.stet says what makes advice sound.
+part advice_spec
+
 import json { Json }
 import ./access { Viewer }
+import ./climbers { Climber }
 import ./climbs { Climb, Move }
 import ./coach { Advice, Candidate, Offer, Purpose, Rest }
 import ./present
+import ./sessions { Session }
 import ./state { State }
-import ./climbers { Climber }
 import ./tallies
 
 pub type AdviceResponse = rest(RestResponse) | retry(OfferResponse) | climb(OfferResponse)
@@ -35,16 +39,8 @@ pub fn for_viewer(state: State, viewer: Viewer, now: Moment) -> AdviceResponse {
   climber = access.climber(state, viewer)
   wall = wall_for(state, viewer)
 
-  // The coach is shown every safe climb, as it's stored.
-  prove every id: Text {
-    if is_safe(state, viewer, climber, id, now) {
-      any candidate in wall {
-        candidate.id == id
-          and coach.is_safe_to_offer(climber, candidate, now)
-          and coach.avoids(climber, candidate, now) == avoids(state, viewer, climber, id, now)
-      }
-    }
-  }
+  spec situation = Situation { state, viewer, climber, now }
+  prove situation.is_shown_by(wall)
 
   advice = coach.advise(climber, wall, now)
   prove if advice is :offer(offer) {
@@ -53,17 +49,13 @@ pub fn for_viewer(state: State, viewer: Viewer, now: Moment) -> AdviceResponse {
   }
 
   prove if advice is :offer(offer) and offer.purpose is :only_option {
-    every id: Text {
-      id == offer.candidate.id
-        or not is_safe(state, viewer, climber, id, now)
-        or avoids(state, viewer, climber, id, now)
-    }
+    situation.may_offer_no_other(offer.candidate.id)
   }
 
   prove if advice is :offer(offer)
       and offer.purpose is not :project
       and climber.project is some(id) {
-    not is_safe(state, viewer, climber, id, now) or avoids(state, viewer, climber, id, now)
+    not situation.may_offer(id)
   }
 
   describe(advice)
@@ -87,112 +79,6 @@ fn wall_for(state: State, viewer: Viewer) -> List<Candidate> {
     flagged = tallies.flagged_moves(climb.moves, state.tallies.get(id) else [])
     Candidate { id, climb, flagged, is_topped: progress.is_topped, pass: progress.pass }
   })
-}
-
-// An offer shows a stored climb that's safe by her stored record, and that she doesn't avoid. She's
-// told to rest only if she needs to, or there's no such climb.
-pub spec fn is_sound(advice: AdviceResponse, state: State, viewer: Viewer, now: Moment) -> Bool {
-  climber = access.stored_climber(state, viewer) else return false
-  is_rested = climber.session_at(now).pump <= 10
-  if advice is :rest(rest) and not is_right_rest(rest, climber, now) { return false }
-  match advice {
-    :retry(offer) | :climb(offer) => is_rested
-      and state.climbs.row(offer.climb.id) is some(climb)
-      and offer.climb.name == climb.name
-      and offer.climb.moves == climb.moves
-      and is_safe(state, viewer, climber, offer.climb.id, now)
-      and not avoids(state, viewer, climber, offer.climb.id, now)
-      and is_ready_for_flags(state, climber, offer.climb, now)
-      and puts_project_first(state, viewer, climber, offer, now)
-      and puts_long_shot_last(state, viewer, climber, advice, now)
-      and (advice is :retry(_)) == (climber.session_at(now).last_fall?.climb_id == offer.climb.id)
-    :rest(rest) if rest.reason == "all_avoided" => is_rested
-      and any id: Text { is_safe(state, viewer, climber, id, now) }
-      and every id: Text {
-        not is_safe(state, viewer, climber, id, now) or avoids(state, viewer, climber, id, now)
-      }
-    :rest(_) => not is_rested or every id: Text { not is_safe(state, viewer, climber, id, now) }
-  }
-}
-
-spec fn stored_candidate(state: State, viewer: Viewer, id: Text, climb: Climb) -> Candidate {
-  progress = access.stored_progress(state, viewer, id)
-  flagged = tallies.flagged_moves(climb.moves, state.tallies.row(id) else [])
-  Candidate { id, climb, flagged, is_topped: progress.is_topped, pass: progress.pass }
-}
-
-spec fn is_safe(state: State, viewer: Viewer, climber: Climber, id: Text, now: Moment) -> Bool {
-  state.climbs.row(id) is some(climb)
-    and coach.is_safe_to_offer(climber, stored_candidate(state, viewer, id, climb), now)
-}
-
-spec fn avoids(state: State, viewer: Viewer, climber: Climber, id: Text, now: Moment) -> Bool {
-  state.climbs.row(id) is some(climb)
-    and coach.avoids(climber, stored_candidate(state, viewer, id, climb), now)
-}
-
-// While she's cold, or easing in its style, she's never offered a move over 100 that the setters'
-// figures flag.
-spec fn is_ready_for_flags(
-  state: State,
-  climber: Climber,
-  climb: OfferedClimb,
-  now: Moment,
-) -> Bool {
-  counts = state.tallies.row(climb.id) else return true
-  every at in 0..min(climb.moves.size, counts.size) {
-    if counts[at].is_harder_than_rated() and climb.moves[at].difficulty > 100 {
-      climber.session_at(now).moves_held >= 12
-        and not climber.has_easing(climb.moves[at].style, now)
-    }
-  }
-}
-
-// Another climb is offered only if her project isn't safe, or she avoids it.
-spec fn puts_project_first(
-  state: State,
-  viewer: Viewer,
-  climber: Climber,
-  offer: OfferResponse,
-  now: Moment,
-) -> Bool {
-  id = climber.project else return offer.reason is not :project
-  if offer.climb.id == id { return offer.reason is :project }
-  offer.reason is not :project
-    and (not is_safe(state, viewer, climber, id, now) or avoids(state, viewer, climber, id, now))
-}
-
-// With less than one chance in ten, she's sent back to a climb only if it's her project, or no
-// other may be offered.
-spec fn puts_long_shot_last(
-  state: State,
-  viewer: Viewer,
-  climber: Climber,
-  advice: AdviceResponse,
-  now: Moment,
-) -> Bool {
-  :retry(offer) = advice else return true
-  if offer.top_percent >= 10 or offer.reason is :project { return true }
-  offer.reason is :only_option and every id: Text {
-    id == offer.climb.id
-      or not is_safe(state, viewer, climber, id, now)
-      or avoids(state, viewer, climber, id, now)
-  }
-}
-
-// She's sent home just when she has used her attempts. A timed rest leaves her rested and no
-// colder, even if she asks partway through it, unless the clock is back before her last attempt.
-spec fn is_right_rest(rest: RestResponse, climber: Climber, now: Moment) -> Bool {
-  session = climber.session_at(now)
-  is_at_limit = session.attempts >= climber.limits.per_session
-  (rest.reason == "limit_reached") == is_at_limit
-    and (rest.seconds is not none) == (not is_at_limit and session.pump > 10)
-    and if rest.seconds is some(seconds) and climber.last_attempt_at is some(at) and at <= now {
-      rested = climber.last_session.after_break(now - at + Duration.from_seconds(seconds))
-      rested.pump <= 10 and rested.moves_held == session.moves_held
-    } else {
-      true
-    }
 }
 
 fn describe(advice: Advice) -> AdviceResponse {

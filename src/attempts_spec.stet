@@ -69,7 +69,7 @@ spec fn Recording.loses_only_by_her_fall(self, saved: Climber) -> Bool {
       @attempt.fell_on?.style == style
         and saved.last_session.last_fall is some(fall)
         and fall.cause is :technique | :slip
-        and not @was.has_sore(style, @now)
+        and not @was.is_sore_by_spec(style, @now)
     }
   }
 }
@@ -77,7 +77,7 @@ spec fn Recording.loses_only_by_her_fall(self, saved: Climber) -> Bool {
 // Her skills are as the moves below it left them, so no ability is lower.
 spec fn Recording.learns_nothing_from_sore_fall(self, saved: Climber) -> Bool {
   move = @attempt.fell_on else return true
-  if not @was.has_sore(move.style, @now) { return true }
+  if not @was.is_sore_by_spec(move.style, @now) { return true }
   identical(saved.skills, @after_holds()) and every style: Style {
     saved.skills.of(style).ability >= @was.skills.of(style).ability
   }
@@ -108,7 +108,7 @@ spec fn Recording.keeps_this_fall(self, saved: Climber) -> Bool {
       tired_chance: hold_chance(margin - @fatigue_at_fall()),
       started_rested: before.pump <= 10,
       fell_here_before: before.moves_fallen_on.has((@attempt.climb_id, @attempt.reached())),
-      is_sore: @was.has_sore(move.style, @now),
+      is_sore: @was.is_sore_by_spec(move.style, @now),
     })
 }
 
@@ -139,13 +139,15 @@ spec fn Recording.updates_session(self, saved: Climber) -> Bool {
 
 spec fn Recording.updates_easing(self, saved: Climber) -> Bool {
   // The rule itself: just what's saved for each style.
-  counts_moves = every style: Style { saved.has_counted(@was, style, @attempt.held, @now) }
+  counts_moves = every style: Style { saved.has_counted_by_spec(@was, style, @attempt.held, @now) }
 
   // The harm that the rule mustn't do, in the terms that the advice is proved in: whatever she
   // held, a style that would have been easing in the next 12 hours still is.
   still_protects = every style: Style {
     every later: Moment {
-      if later - @now < 12h and @was.has_easing(style, later) { saved.has_easing(style, later) }
+      if later - @now < 12h and @was.is_easing_by_spec(style, later) {
+        saved.is_easing_by_spec(style, later)
+      }
     }
   }
 

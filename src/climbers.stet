@@ -28,32 +28,32 @@ pub data Climber {
 
 // Returns none if the style is neither sore nor easing.
 pub fn Climber.stage_of(self, style: Style, now: Moment) -> Stage? {
-  claim (result is some(:sore(_))) == @has_sore(style, now)
-  claim (result is some(:easing(_))) == @has_easing(style, now)
+  claim (result is some(:sore(_))) == @is_sore_by_spec(style, now)
+  claim (result is some(:easing(_))) == @is_easing_by_spec(style, now)
 
   (try @soreness.get(style)).stage(now)
 }
 
 pub fn Climber.is_sore(self, style: Style, now: Moment) -> Bool {
-  claim result == @has_sore(style, now)
+  claim result == @is_sore_by_spec(style, now)
 
   @stage_of(style, now) is some(:sore(_))
 }
 
 pub fn Climber.sore_styles(self, now: Moment) -> List<Style> {
-  claim every style: Style { result.has(style) == @has_sore(style, now) }
+  claim every style: Style { result.has(style) == @is_sore_by_spec(style, now) }
 
   Style.all.filter(style => @is_sore(style, now))
 }
 
 // The two stages as README.md gives them, for claims. They share no limit with the code.
-pub spec fn Climber.has_sore(self, style: Style, now: Moment) -> Bool {
+pub spec fn Climber.is_sore_by_spec(self, style: Style, now: Moment) -> Bool {
   @soreness.get(style) is some(marked)
     and marked.moves_held < 12
     and now - marked.marked_at < marked.days * 24h
 }
 
-pub spec fn Climber.has_easing(self, style: Style, now: Moment) -> Bool {
+pub spec fn Climber.is_easing_by_spec(self, style: Style, now: Moment) -> Bool {
   @soreness.get(style) is some(marked)
     and now - marked.marked_at < (marked.days + 14) * 24h
     and if marked.moves_held < 12 {
@@ -65,14 +65,19 @@ pub spec fn Climber.has_easing(self, style: Style, now: Moment) -> Bool {
 
 // The moves that she held in an easing style count toward its 12, and nothing else shortens a
 // stage. Its last 12 hours start with the report that completes them, and with no other.
-pub spec fn Climber.has_counted(
+pub spec fn Climber.has_counted_by_spec(
   self,
   before: Climber,
   style: Style,
   held: [Move],
   now: Moment,
 ) -> Bool {
-  eased = if before.has_easing(style, now) { held.count(move => move.style == style) } else { 0 }
+  eased = if before.is_easing_by_spec(style, now) {
+    held.count(move => move.style == style)
+  } else {
+    0
+  }
+
   was = before.soreness.get(style) else return @soreness.get(style) is none
   @soreness.get(style) is some(marked)
     and (marked.marked_at, marked.days) == (was.marked_at, was.days)
@@ -83,7 +88,7 @@ pub spec fn Climber.has_counted(
 
 // Counts the moves that she has just held toward the end of each style's easing.
 pub fn Climber.count_easing_moves(edit self, held: [Move], now: Moment) {
-  claim every style: Style { @has_counted(old self, style, held, now) }
+  claim every style: Style { @has_counted_by_spec(old self, style, held, now) }
 
   for style, edit marked in @soreness {
     marked.count_moves(held.count(move => move.style == style), now)

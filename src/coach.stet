@@ -1,4 +1,6 @@
-// Chooses what a climber does next.
+// Chooses what a climber does next. src/coach_spec.stet defines the terms of its claims.
+part coach_spec
+
 import json { Json }
 import ./attempts { Attempt }
 import ./climbers { Climber }
@@ -45,20 +47,17 @@ pub type Advice = rest(Rest) | offer(Offer)
 
 pub fn advise(climber: Climber, wall: [Candidate], now: Moment) -> Advice {
   claim if result is :offer(offer) {
-    wall.has(offer.candidate)
-      and is_safe_to_offer(climber, offer.candidate, now)
-      and not avoids(climber, offer.candidate, now)
+    wall.has(offer.candidate) and may_offer_by_spec(climber, offer.candidate, now)
   }
 
   // She's told to rest exactly when she needs to, or nothing is safe, or she avoids all that is.
   claim (result is :offer(_))
-    == (climber.session_at(now).is_rested() and any candidate in wall {
-      is_safe_to_offer(climber, candidate, now) and not avoids(climber, candidate, now)
-    })
+    == (climber.session_at(now).is_rested()
+      and any candidate in wall { may_offer_by_spec(climber, candidate, now) })
 
   claim (result is :offer(_) | :rest(:all_avoided))
     == (climber.session_at(now).is_rested()
-      and any candidate in wall { is_safe_to_offer(climber, candidate, now) })
+      and any candidate in wall { is_safe_by_spec(climber, candidate, now) })
 
   // Her project comes first whenever it may be offered, and no other climb is called her project.
   claim if result is :offer(offer) {
@@ -66,8 +65,7 @@ pub fn advise(climber: Climber, wall: [Candidate], now: Moment) -> Advice {
       and every candidate in wall {
         offer.purpose is :project
           or climber.project != candidate.id
-          or not is_safe_to_offer(climber, candidate, now)
-          or avoids(climber, candidate, now)
+          or not may_offer_by_spec(climber, candidate, now)
       }
   }
 
@@ -87,9 +85,7 @@ pub fn advise(climber: Climber, wall: [Candidate], now: Moment) -> Advice {
 
   claim if result is :offer(offer) and offer.purpose is :only_option {
     every candidate in wall {
-      candidate.id == offer.candidate.id
-        or not is_safe_to_offer(climber, candidate, now)
-        or avoids(climber, candidate, now)
+      candidate.id == offer.candidate.id or not may_offer_by_spec(climber, candidate, now)
     }
   }
 
@@ -99,7 +95,7 @@ pub fn advise(climber: Climber, wall: [Candidate], now: Moment) -> Advice {
 
   best = wall
       .filter(
-        candidate => is_allowed(climber, session, candidate)
+        candidate => is_safe(climber, session, candidate)
           and not is_avoided(climber, candidate, now)
       )
       .min_by(candidate => rank(session, appraise(climber, session, candidate)))
@@ -108,66 +104,8 @@ pub fn advise(climber: Climber, wall: [Candidate], now: Moment) -> Advice {
 }
 
 fn why_nothing_is_left(climber: Climber, session: Session, wall: [Candidate]) -> Rest {
-  if wall.any(candidate => is_allowed(climber, session, candidate)) { return :all_avoided }
+  if wall.any(candidate => is_safe(climber, session, candidate)) { return :all_avoided }
   if session.is_warm() { :nothing_suitable } else { :nothing_to_warm_up_on }
-}
-
-// The promises in README.md, in terms of what's stored. It shares no rule or limit with the code.
-pub spec fn is_safe_to_offer(climber: Climber, candidate: Candidate, now: Moment) -> Bool {
-  (id, climb, last) = (candidate.id, candidate.climb, climber.last_session)
-  is_warm = climber.last_attempt_at is some(at) and -1m <= now - at < 30m and last.moves_held >= 12
-  is_same_session = climber.last_attempt_at is some(at) and now - at < 3h
-  has_attempts_left = not is_same_session
-    or (last.attempts < climber.limits.per_session
-      and (last.attempts_by_climb.get(id) else 0) < climber.limits.per_climb)
-
-  climb.removed_at is none and has_attempts_left and every move in climb.moves {
-    ability = climber.skills.of(move.style).ability
-    (move.difficulty <= ability + 100 or climber.project == id)
-      and (is_warm or is_easy(climber, candidate, move))
-  }
-}
-
-// Likewise for her pass on a climb, and the styles that she's resting.
-pub spec fn avoids(climber: Climber, candidate: Candidate, now: Moment) -> Bool {
-  is_passing(candidate.pass, now) or any move in candidate.climb.moves {
-    climber.has_sore(move.style, now)
-      or (climber.has_easing(move.style, now) and not is_easy(climber, candidate, move))
-  }
-}
-
-spec fn is_easy(climber: Climber, candidate: Candidate, move: Move) -> Bool {
-  ability = climber.skills.of(move.style).ability
-  move.difficulty <= 100 or (move.difficulty <= ability - 150 and not candidate.flagged.has(move))
-}
-
-spec fn is_passing(stored: Pass?, now: Moment) -> Bool {
-  pass = stored else return false
-  match pass.reason {
-    :busy => now - pass.made_at < 10m
-    :not_today => now - pass.made_at < 12h
-    :never_again => true
-  }
-}
-
-// However warm she was before half an hour off the wall, fewer than 12 moves after it get her only
-// easy climbs. Nothing calls this: it's here to be proved.
-pub fn warm_up_starts_again(
-  edit climber: Climber,
-  attempt: Attempt,
-  returned_at: Moment,
-  wall: [Candidate],
-  now: Moment,
-) -> Bool {
-  claim result
-
-  if climber.last_attempt_at is some(left_at) and returned_at - left_at < 30m { return true }
-  if attempt.held.size >= 12 { return true }
-  _ = attempts.record(edit climber, attempt, returned_at)
-  :offer(offer) = advise(climber, wall, now) else return true
-  offer.candidate.climb.moves.all(move => {
-    move.difficulty <= max(climber.skills.of(move.style).ability - 150, 100)
-  })
 }
 
 const easy_margin = 150
@@ -185,7 +123,8 @@ fn is_hard(abilities: Skills, candidate: Candidate, move: Move) -> Bool {
     and (abilities.margin(move) < easy_margin or candidate.flagged.has(move))
 }
 
-fn is_allowed(climber: Climber, session: Session, candidate: Candidate) -> Bool {
+// `advise` has already checked her limit for the session.
+fn is_safe(climber: Climber, session: Session, candidate: Candidate) -> Bool {
   moves = candidate.climb.moves
   candidate.climb.is_on_wall()
     and session.attempts_on(candidate.id) < climber.limits.per_climb

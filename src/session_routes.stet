@@ -149,7 +149,7 @@ fn save_report(
   claim if succeeds and before is some(was) and stored_climb is some(climb) {
     (old_counts, new_counts) = ((old state).tallies.row(id) else [], state.tallies.row(id) else [])
     every at in 0..climb.moves.size {
-      if was.has_sore(climb.moves[at].style, now) { keeps_flag(old_counts, new_counts, at) }
+      if was.is_sore_by_spec(climb.moves[at].style, now) { keeps_flag(old_counts, new_counts, at) }
     }
   }
 
