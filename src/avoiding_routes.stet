@@ -6,10 +6,11 @@ import server/verbs { Verbs }
 import ./access { Viewer }
 import ./climbers { Climber, Progress }
 import ./climbs { Style }
+import ./fresh_replies { Change }
 import ./passes { Pass, Reason }
 import ./present
 import ./soreness { Days, Soreness }
-import ./state { database, State }
+import ./state { State }
 
 pub fn add_routes(edit router: http.Router<Text>) {
   router.read("GET /me/avoiding", show_avoiding)
@@ -26,6 +27,8 @@ pub data AvoidingResponse is Json { passes: List<PassResponse>, styles: List<Sty
 fn whole_seconds(time: Duration) -> Int { time.round_up(1s).seconds() }
 
 fn describe_passes(state: State, viewer: Viewer, now: Moment) -> List<PassResponse> {
+  // The proof in src/privacy.stet can follow her rows through a list's `map`, but not through
+  // `filter_map`. So they're all fetched first.
   wall = state.climbs
     .all_with_key(it => it.is_on_wall, true)
     .to_list()
@@ -67,30 +70,20 @@ pub fn avoiding_of(state: State, viewer: Viewer, now: Moment) -> AvoidingRespons
   }
 }
 
-// A change's reply is kept for repeats, and the lists go stale, so they're read once it's saved.
-fn reply_after(saved: Response, caller: SignedIn<Text>) -> Response {
-  response = http.json_of(200, show_avoiding(caller))
-  if saved.is_repeat { response.as_repeat() } else { response }
+fn change_avoiding(caller: SignedIn<Text>, request: Request, change: Change) -> Response {
+  fresh_replies.save_and_show(caller, request, change, () => show_avoiding(caller))
 }
 
 data NewPass is Json { reason: Reason }
 
 fn pass_on_climb(caller: SignedIn<Text>, request: Request, id: Str, new: NewPass) -> Response {
-  saved = database.write(request, caller, (state, tx) => {
-    set_pass(edit state, access.writer_for(tx), id, Pass { reason: new.reason, made_at: tx.now })
-    http.empty(204)
+  change_avoiding(caller, request, (state, viewer, now) => {
+    set_pass(edit state, viewer, id, Pass { reason: new.reason, made_at: now })
   })
-
-  reply_after(saved, caller)
 }
 
 fn lift_pass(caller: SignedIn<Text>, request: Request, id: Str) -> Response {
-  saved = database.write(request, caller, (state, tx) => {
-    set_pass(edit state, access.writer_for(tx), id, none)
-    http.empty(204)
-  })
-
-  reply_after(saved, caller)
+  change_avoiding(caller, request, (state, viewer, _) => set_pass(edit state, viewer, id, none))
 }
 
 // Replaces her pass on a climb, or with none, lifts it.
@@ -121,22 +114,15 @@ fn set_pass(edit state: State, viewer: Viewer, id: Text, pass: Pass?) {
 data NewSoreness is Json { days: Days }
 
 fn mark_sore(caller: SignedIn<Text>, request: Request, style: Style, new: NewSoreness) -> Response {
-  saved = database.write(request, caller, (state, tx) => {
-    marked = Soreness { marked_at: tx.now, days: new.days }
-    set_soreness(edit state, access.writer_for(tx), style, marked)
-    http.empty(204)
+  change_avoiding(caller, request, (state, viewer, now) => {
+    set_soreness(edit state, viewer, style, Soreness { marked_at: now, days: new.days })
   })
-
-  reply_after(saved, caller)
 }
 
 fn end_soreness(caller: SignedIn<Text>, request: Request, style: Style) -> Response {
-  saved = database.write(request, caller, (state, tx) => {
-    set_soreness(edit state, access.writer_for(tx), style, none)
-    http.empty(204)
+  change_avoiding(caller, request, (state, viewer, _) => {
+    set_soreness(edit state, viewer, style, none)
   })
-
-  reply_after(saved, caller)
 }
 
 // Starts both of a style's stages afresh, or with none, ends them.

@@ -5,6 +5,7 @@ import server/http { Request, Response, SignedIn }
 import server/verbs { Verbs }
 import ./access { Viewer }
 import ./climbers { Climber }
+import ./fresh_replies
 import ./state { database, State }
 
 pub fn add_routes(edit router: http.Router<Text>) {
@@ -35,14 +36,12 @@ fn drop_project(caller: SignedIn<Text>, request: Request) -> Response {
 }
 
 fn change_project(caller: SignedIn<Text>, request: Request, project: Text?) -> Response {
-  saved = database.write(request, caller, (state, tx) => {
-    set_project(edit state, access.writer_for(tx), project)
-    http.empty(204)
-  })
-
-  // A change's reply is kept for repeats, and her project may have changed by then.
-  response = http.json_of(200, show_project(caller, request))
-  if saved.is_repeat { response.as_repeat() } else { response }
+  fresh_replies.save_and_show(
+    caller,
+    request,
+    change: (state, viewer, _) => set_project(edit state, viewer, project),
+    show: () => show_project(caller, request),
+  )
 }
 
 // Replaces her project, or with none, drops it.

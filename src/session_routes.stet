@@ -9,6 +9,7 @@ import ./attempts { Attempt, Outcome }
 import ./climbers { Climber }
 import ./climbs { Style }
 import ./falls { Cause, Fall }
+import ./fresh_replies
 import ./present
 import ./sessions { Session }
 import ./state { database, keeps_flag, State }
@@ -70,8 +71,8 @@ fn report_attempt(caller: SignedIn<Text>, request: Request, id: Str, report: Rep
 
   claim if succeeds {
     any show_advice returned advice {
-      any reply_with(reply, _) returned sent {
-        identical(reply.next, advice) and identical(result, sent)
+      any fresh_replies.in_place_of<Created<ReportResponse>>(_, reply) returned sent {
+        identical(reply.value.next, advice) and identical(result, sent)
       }
     }
   }
@@ -79,15 +80,13 @@ fn report_attempt(caller: SignedIn<Text>, request: Request, id: Str, report: Rep
   saved = save_once(caller, request, id, report)
   body = saved.bytes()?.utf8() else panic("a receipt is plain text")
   receipt = json.try_decode<Receipt>(body) else panic("a saved report has a receipt")
-  reply_with(
-    ReportResponse { fall: receipt.fall, session: show_session(caller), next: show_advice(caller) },
-    saved.is_repeat,
-  )
-}
+  reply = ReportResponse {
+    fall: receipt.fall,
+    session: show_session(caller),
+    next: show_advice(caller),
+  }
 
-fn reply_with(reply: ReportResponse, is_repeat: Bool) -> Response {
-  response = Created(reply).respond()
-  if is_repeat { response.as_repeat() } else { response }
+  fresh_replies.in_place_of(saved, Created(reply))
 }
 
 // The response's body is a `Receipt`. A repeat saves nothing, and gets the first one's.
