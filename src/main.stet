@@ -1,36 +1,32 @@
-// A coach for a bouldering gym. NOTES.md has the rules in a climber's words.
+// A coach for a bouldering gym.
 //
-// What must never happen, and what stops it:
-// - A fall teaches something about the moves above it. An `Attempt` doesn't hold them.
-// - A climb is offered that's been removed, is hard for a cold climber or is past her limits.
-//   Or she's passing on it, or it has a move in a sore style or a hard move in an easing one.
-//   A route can get an offer only from `advice_response.current`, which claims that none is.
-// - A flagged move over 100 is offered to a climber who is cold, or easing in its style. It counts
-//   as hard, and `advice_response.current` claims that it's never offered then.
-// - She's sent back to a climb with under one chance in ten, though it isn't her project and
-//   there's another. `advice_response.current` claims that she isn't.
-// - A fall from tiredness lowers an ability, or a slip lowers one by over 30 points.
-//   `attempts.record` claims that neither does, and `State.rules` refuses both.
-// - One attempt raises an ability by over 120 points. `attempts.record` claims that none does, even
-//   partway up, and `State.rules` refuses it.
-// - Her abilities, warm-up or count of attempts change without an attempt, or her session grows
-//   without end. `State.rules` refuses both.
-// - Someone who isn't a setter changes the wall. `State.rules` refuses that, whichever route tries.
-// - A climb is erased, rewritten or put back, or takes what it taught with it. `State.rules`
-//   refuses that too, and a blank name.
-// - A climber counts twice on one move. `State.rules` ties each count to her saved progress.
-// - A report from her first session raises or clears a flag. `State.rules` refuses that.
-// - A fall in a sore style lowers an ability, or raises or clears that move's flag. `State.rules`
-//   refuses both.
-// - Holding moves ends her easing in less than 12 hours. `attempts.record` claims that it doesn't,
-//   and `State.rules` refuses it.
-// - A project outlasts her topping it, or naming or dropping one changes her abilities or her
-//   session. `State.rules` refuses both.
-// - Someone reads or changes another climber's record. The claim below and `State.rules` stop that,
-//   and src/privacy.stet proves that no GET depends on it.
-// - The gym loses its last head setter. `State.rules` refuses that, and package.stet rules out the
-//   library's ways round it.
-// - The setters' report gives an ability away. A `Tally` keeps private what's worked out from one.
+// These are NOTES.md's rules that must always hold, by its numbers, with what enforces each. A
+// route can get an offer only from `advice_response.current`, and `State.rules` sees every write.
+//  1. A fall says nothing about the moves above it. An `Attempt` doesn't hold them.
+//  2. No hard move is offered while she's cold, or easing in its style, and a flagged move over 100
+//     is hard. `advice_response.current` claims that.
+//  3. Nor is a climb that she's passing on, or a move in a sore style. `current` claims that too.
+//  4. Nor is a climb beyond her limits. `current` claims that, and `State.rules` has each attempt
+//     counted.
+//  5. Nor is a removed climb. `current` claims that, and `State.rules` refuses a change that erases
+//     a climb, puts one back or takes what it taught.
+//  6. A fall from tiredness or in a sore style costs nothing, and a slip 30 points at most.
+//     `attempts.record` claims that, and `State.rules` checks it.
+//  7. One attempt gains her 120 points at most. `attempts.record` claims that, even partway up, and
+//     `State.rules` checks it.
+//  8. Holding moves never ends easing in less than 12 hours. `attempts.record` claims that, and
+//     `State.rules` checks it.
+//  9. Topping her project ends it. `attempts.record` claims that, and `State.rules` checks it.
+// 10. A project, a pass or a sore style isn't an attempt. `State.rules` lets nothing but an attempt
+//     change her abilities or her session.
+// 11. She counts once on each move. `State.rules` ties each count to her saved progress.
+// 12. She raises or clears no flag in her first session, or in a sore style. `State.rules` checks
+//     both.
+// 13. Her record is hers alone, and the wall is the setters'. `State.rules` checks who writes, the
+//     claim below covers who reads, and src/privacy.stet proves that no one else's GET depends on
+//     her record. A `Tally` keeps private what's worked out from her abilities.
+// 14. The gym keeps a head setter. `State.rules` checks that, and package.stet rules out the
+//     library's ways round it.
 
 import cores
 import settings

@@ -196,7 +196,7 @@ fn save_report(
   Receipt { fall: climber.last_session.last_fall.map(last => describe_fall(last)) }
 }
 
-// `attempts.record` as a value, for the claim above.
+// `attempts.record` as a value, since a claim can't call a function that edits its argument.
 fn after_attempt(take climber: Climber, attempt: Attempt, now: Moment) -> Climber {
   _ = attempts.record(edit climber, attempt, now)
   climber

@@ -6,10 +6,10 @@ import ./skills { Chance }
 pub const warm_up_moves = 12
 
 // A break this long undoes the warm-up.
-pub const cooling_break = 30m
+const cooling_break = 30m
 
 // A break this long ends the session.
-pub const ending_break = 3h
+const ending_break = 3h
 
 // The longest rest has to be shorter than `cooling_break`, or resting would cost her the warm-up.
 const max_pump = 150

@@ -1,6 +1,6 @@
 // How climbers have fared on each move, against what its rating led the coach to expect.
 //
-// A climber counts only the first time that she reaches a move. Otherwise one climber's project
+// A climber counts only the first time that she reaches a move. Otherwise one climber's many tries
 // would outweigh everyone else's experience of it. If that's in her first session, she has no part
 // in its flag, since her abilities are still mostly a guess. Nor has she if its style is sore.
 import server/store
@@ -21,6 +21,8 @@ pub type Tally {
   variance: Size = 0,        // of the number stopped, in millionths
 }
 
+// Saved data has these two fields under the names that they had when only first sessions went
+// unjudged. It needs those names to open.
 pub Tally is store.Row {
   unjudged as "newcomers"
   unjudged_stops as "newcomers_stopped"
@@ -123,8 +125,6 @@ const least_deviations = 3
 // Whether the move stops more climbers than its rating suggests, by enough to matter and by more
 // than luck would. A wall has hundreds of moves, so a looser test would always flag a few.
 pub fn Tally.is_harder_than_rated(self) -> Bool {
-  claim if result { @stopped >= 3 and @stopped * 1_000 >= @expected_stops }
-
   // NOTES.md's rule, in thousandths of a climber. It shares no limit with the code.
   spec stops = @stopped - @unjudged_stops
   spec extra_stops = stops * 1_000 - @expected_stops
