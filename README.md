@@ -248,8 +248,8 @@ stored, including the coach's estimates of her abilities.
   out. Only technique or a slip lowers an ability, and only in that move's style. A fall in a sore
   style teaches nothing. The caps of 30 and 120 points hold, as do easing's last 12 hours.
 - **Flags follow their rule.** Each move is judged by her abilities when the attempt began, less her
-  fatigue, and is flagged just when its figures meet NOTES.md's margins. A move counts each account
-  once, and she changes no flag in her first session, or in a sore style.
+  fatigue, and is flagged just when its figures meet NOTES.md's margins. While she has a record, a
+  move counts her once. She changes no flag in her first session, or in a sore style.
 - **Stored data is kept,** by every route. While she has a record, only an attempt changes her
   abilities or her session, which never grows past 1,000 attempts. Only setters change the wall, and
   that changes no record, count or flag. No climb is erased, put back, or given other moves or a blank
